@@ -1,0 +1,50 @@
+// Lift and drag, and what to show when the runs of one case give different values.
+import ./grid { Number, distance }
+
+pub data Answer { lift: Number, drag: Number }
+
+pub type Margin = Number where it >= 0, "can't be negative"
+pub data Tolerance { lift: Margin, drag: Margin }
+
+pub fn Tolerance.agree(self, a: Answer, b: Answer) -> Bool {
+  claim result
+    == (-@lift.units <= a.lift.units - b.lift.units <= @lift.units
+      and -@drag.units <= a.drag.units - b.drag.units <= @drag.units)
+
+  distance(a.lift, b.lift) <= @lift.units and distance(a.drag, b.drag) <= @drag.units
+}
+
+// Whether showing `shown` makes `other` redundant. Agreeing with it isn't enough, since two answers
+// can each agree with a third and still disagree with each other.
+fn Tolerance.stands_for(self, shown: Answer, other: Answer, all: [Answer]) -> Bool {
+  @agree(shown, other) and all.all(third => not @agree(shown, third) or @agree(other, third))
+}
+
+// Chooses which of a case's answers go in its cell of a table.
+pub fn Tolerance.to_show(self, all: [Answer]) -> List<Answer> {
+  // Nothing is averaged or made up.
+  claim every shown in result { all.has(shown) }
+
+  // Every answer is shown, or is within the tolerance of one that is.
+  claim every answer in all {
+    any shown in result { @agree(shown, answer) }
+  }
+
+  // A disagreement never passes for a single answer, and agreement never looks like a dispute.
+  claim every a in all {
+    every b in all { @agree(a, b) or result.size > 1 }
+  }
+
+  claim if every a in all {
+    every b in all { @agree(a, b) }
+  } {
+    result.size <= 1
+  }
+
+  var kept = List<Answer>()
+  for answer in all {
+    if not kept.any(shown => @stands_for(shown, answer, all)) { kept.push(answer) }
+  }
+
+  kept
+}
