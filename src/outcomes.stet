@@ -1,0 +1,38 @@
+// What can come of one run of the solver.
+import ./answers { Answer }
+
+// An interrupted run was cut short through no fault of its case, so it's tried again.
+pub type Outcome = settled(Answer) | failed(Failure) | interrupted
+
+pub type Failure =
+  | diverged
+  | stalled
+  | bad_residual
+  | timed_out
+  | exited(Int)
+  | killed(Int)
+  | left_processes
+  | not_converged
+  | no_answer
+
+pub fn Failure.describe(self) -> Text {
+  match self {
+    :diverged => "diverged"
+    :stalled => "stalled"
+    :bad_residual => "printed a negative or unreadable residual"
+    :timed_out => "ran out of time"
+    :exited(code) => "exited with code {code}"
+    :killed(signal) => "was killed by signal {signal}"
+    :left_processes => "left processes running"
+    :not_converged => "ended without converging"
+    :no_answer => "gave no final lift and drag"
+  }
+}
+
+pub fn Outcome.describe(self) -> Text {
+  match self {
+    :settled(_) => "settled"
+    :failed(failure) => failure.describe()
+    :interrupted => "was interrupted"
+  }
+}
