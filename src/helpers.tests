@@ -1,5 +1,8 @@
 // Short ways to write the values that several modules' tests need.
+import ./answers { Answer }
 import ./grid { Axis, Grid, Number, Point }
+import ./ledger { Attempt, Ledger, RunId }
+import ./outcomes { Outcome }
 
 pub fn at(speed: Number, angle: Number) -> Point { Point { speed, angle } }
 
@@ -8,4 +11,14 @@ pub fn grid_of(speeds: Str, angles: Str) -> Grid {
     speeds: Axis.read(speeds) else panic("the speeds are valid"),
     angles: Axis.read(angles) else panic("the angles are valid"),
   }
+}
+
+pub fn lift_of(lift: Number) -> Outcome { :settled(Answer { lift, drag: 0.01 }) }
+
+pub fn add_run(edit ledger: Ledger, point: Point, seed: RunId?, outcome: Outcome) -> RunId {
+  attempt = Attempt { point, seed }
+  if not ledger.may_start(attempt) { panic("the seed hasn't settled") }
+  id = ledger.start(attempt)
+  ledger.end(id, outcome)
+  id
 }

@@ -1,0 +1,126 @@
+// The record of every run: its case, its seed and what came of it.
+import ./answers { Answer }
+import ./grid { Point }
+import ./outcomes { Outcome }
+
+// A run's position in the ledger, which is also the name of its folder.
+pub type RunId = Size
+
+// An attempt with no seed is a cold start.
+pub data Attempt { point: Point, seed: RunId? }
+
+// A run has no outcome until its solver has exited.
+pub data Run { attempt: Attempt, outcome: Outcome? = none }
+
+pub fn Run.answer(self) -> Answer? {
+  if @outcome is some(:settled(answer)) { answer } else { none }
+}
+
+pub type Ledger {
+  pub readonly runs: List<Run> = [],
+  // In the order that they settled.
+  pub readonly settled: List<RunId> = [],
+  settled_by_point: Map<Point, List<RunId>> = Map(),
+  latest: Map<Attempt, RunId> = Map(),
+}
+  // Only a settled case seeds another.
+  claim every id, run in @runs {
+    if run.attempt.seed is some(seed) { seed < id and @runs[seed].outcome is some(:settled(_)) }
+  }
+
+  // The index has every settled run under its own case, and nothing else.
+  claim every id, run in @runs {
+    if run.outcome is some(:settled(_)) {
+      @settled_by_point.get(run.attempt.point) is some(ids) and ids.has(id)
+    }
+  }
+  claim every point, ids in @settled_by_point {
+    every id in ids {
+      id < @runs.size
+        and @runs[id].attempt.point == point
+        and @runs[id].outcome is some(:settled(_))
+    }
+  }
+
+  // No run is forgotten or given another seed, and no outcome is changed.
+  claim every method {
+    @runs.size >= old @runs.size and every id, run in old @runs {
+      @runs[id].attempt == run.attempt and (run.outcome is none or @runs[id].outcome == run.outcome)
+    }
+  }
+
+pub fn Ledger.new() -> Ledger { Ledger {} }
+
+pub fn Ledger.may_start(self, attempt: Attempt) -> Bool {
+  seed = attempt.seed else return true
+  seed < @runs.size and @runs[seed].answer() is not none
+}
+
+pub fn Ledger.start(edit self, attempt: Attempt) -> RunId {
+  proved require @may_start(attempt)
+  claim result == old @runs.size and @runs == old @runs + [Run { attempt }]
+
+  id = @runs.size
+  @runs.push(Run { attempt })
+  @latest[attempt] = id
+  id
+}
+
+pub fn Ledger.is_running(self, id: RunId) -> Bool { id < @runs.size and @runs[id].outcome is none }
+
+pub fn Ledger.end(edit self, id: RunId, outcome: Outcome) {
+  proved require @is_running(id)
+  claim @runs[id].outcome == outcome
+
+  @runs[id].outcome = outcome
+  if outcome is :settled(_) {
+    @settled.push(id)
+    @settled_by_point.get_or_insert(@runs[id].attempt.point, []).push(id)
+  }
+}
+
+pub fn Ledger.point(self, id: RunId) -> Point { @runs[id].attempt.point }
+
+// The most recent run of this case from this seed.
+pub fn Ledger.latest_run(self, attempt: Attempt) -> RunId? { @latest.get(attempt) }
+
+pub fn Ledger.is_solved(self, point: Point) -> Bool { @settled_by_point.has(point) }
+
+// In the order that they settled.
+pub fn Ledger.settled_at(self, point: Point) -> List<RunId> { @settled_by_point.get(point) else [] }
+
+pub fn Ledger.answers_at(self, point: Point) -> List<Answer> {
+  // These are all of the case's answers, each as its run gave it.
+  claim every run in @runs {
+    if run.attempt.point == point and run.outcome is some(:settled(answer)) { result.has(answer) }
+  }
+
+  claim every answer in result {
+    any run in @runs { run.attempt.point == point and run.answer() == answer }
+  }
+
+  @settled_at(point).map(id => @runs[id].answer() else panic("the run has settled"))
+}
+
+// A run's ancestry, oldest first.
+pub fn Ledger.chain(self, id: RunId) -> List<RunId> {
+  require id < @runs.size
+
+  // It leads from a cold start to this run, and each run in it is the seed of the next.
+  claim result.size > 0 and result[result.size - 1] == id
+  claim every link in result { link < @runs.size }
+  claim @runs[result[0]].attempt.seed is none
+  claim every i in 1..result.size { @runs[result[i]].attempt.seed == result[i - 1] }
+
+  var links: List<RunId> = [id], oldest = id
+  while @runs[oldest].attempt.seed is some(seed) {
+    invariant links.size > 0 and links[0] == id and links[links.size - 1] == oldest
+    invariant every link in links { link < @runs.size }
+    invariant every i in 1..links.size { @runs[links[i - 1]].attempt.seed == links[i] }
+
+    links.push(seed)
+    oldest = seed
+  }
+
+  links.reversed()
+}
