@@ -51,9 +51,12 @@ pub type Ledger {
 
 pub fn Ledger.new() -> Ledger { Ledger {} }
 
+pub fn Ledger.has_settled(self, id: RunId) -> Bool {
+  id < @runs.size and @runs[id].answer() is not none
+}
+
 pub fn Ledger.may_start(self, attempt: Attempt) -> Bool {
-  seed = attempt.seed else return true
-  seed < @runs.size and @runs[seed].answer() is not none
+  @has_settled(attempt.seed else return true)
 }
 
 pub fn Ledger.start(edit self, attempt: Attempt) -> RunId {

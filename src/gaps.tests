@@ -1,0 +1,47 @@
+import ./grid { Number, show }
+import ./helpers { add_run, at, lift_of }
+
+// Crosses from angle 0 to `angle`, and lists each step that was tried, with ! if it failed.
+fn steps(angle: Number, halvings: Size, settles: fn(Number, Number) -> Bool) -> Text {
+  var ledger = Ledger(), tried = ""
+  gap = Gap { seed: add_run(edit ledger, at(1, 0), none, lift_of(0)), target: at(1, angle) }
+  while gap.progress(ledger, halvings) is :needs(Attempt { point, seed }) {
+    from = ledger.point(seed else panic("a step has a seed")).angle
+    works = settles(from, point.angle)
+    _ = add_run(edit ledger, point, seed, if works { lift_of(0) } else { :failed(:diverged) })
+    tried.add("{show(from)}>{show(point.angle)}{if works { "" } else { "!" }} ")
+  }
+
+  tried + if gap.progress(ledger, halvings) is :crossed(_) { "crossed" } else { "impassable" }
+}
+
+test "an easy gap takes one step" { expect steps(4, 3, (_, _) => true) == "0>4 crossed" }
+
+test "a failed step is halved" {
+  expect steps(4, 3, (from, to) => to - from <= 2) == "0>4! 0>2 2>4 crossed"
+}
+
+test "only the difficult part is halved again" {
+  expect steps(8, 3, (from, to) => to <= 4 or from >= 5 or to - from <= 1)
+    == "0>8! 0>4 4>8! 4>6! 4>5 5>6 6>8 crossed"
+}
+
+test "a gap is given up once the halvings are spent" {
+  expect steps(4, 2, (_, to) => to < 4) == "0>4! 0>2 2>4! 2>3 3>4! impassable"
+  expect steps(4, 0, (_, _) => false) == "0>4! impassable"
+}
+
+test "halving ends where the numbers do" {
+  expect steps(0.000000002, 1000, (_, _) => false) == "0>0.000000002! 0>0.000000001! impassable"
+}
+
+test "a running step is waited for, and an interrupted one is repeated" {
+  var ledger = Ledger()
+  gap = Gap { seed: add_run(edit ledger, at(1, 0), none, lift_of(0)), target: at(1, 4) }
+  attempt = Attempt { point: gap.target, seed: gap.seed }
+  id = ledger.start(attempt)
+  expect gap.progress(ledger, 3) == :waiting
+
+  ledger.end(id, :interrupted)
+  expect gap.progress(ledger, 3) == :needs(attempt)
+}
