@@ -93,12 +93,13 @@ pub fn Grid.has(self, point: Point) -> Bool {
 // The cases that are one step away in angle or in speed. A point that's off the grid has none.
 pub fn Grid.neighbors(self, point: Point) -> List<Point> {
   if not @has(point) { return [] }
-  @angles.beside(point.angle).map(angle => Point { ..point, angle })
-    + @speeds.beside(point.speed).map(speed => Point { ..point, speed })
+
+  // With speeds first, each row of the table tends to be entered once, and then filled by angle.
+  @speeds.beside(point.speed).map(speed => Point { ..point, speed })
+    + @angles.beside(point.angle).map(angle => Point { ..point, angle })
 }
 
-// The case that's likeliest to settle from a cold start: the slowest, with the wing most level.
-pub fn Grid.easiest(self) -> Point {
-  angle = @angles.values.min_by(each => distance(each, 0)) else panic("an axis has a value")
-  Point { speed: @speeds.values[0], angle }
+// A cold start is likeliest to settle at a low speed, with the wing nearly level.
+pub fn Grid.easiest_first(self) -> List<Point> {
+  @points().sorted_by(point => (point.speed, distance(point.angle, 0)))
 }

@@ -34,11 +34,11 @@ test "both directions share a halfway point, so their answers can be compared" (
 
 test "neighbors are one step away along one axis" {
   cases = grid_of("1,2,5", "0,4,6")
-  expect cases.neighbors(at(2, 4)) == [at(2, 6), at(2, 0), at(5, 4), at(1, 4)]
-  expect cases.neighbors(at(1, 6)) == [at(1, 4), at(2, 6)]
+  expect cases.neighbors(at(2, 4)) == [at(5, 4), at(1, 4), at(2, 6), at(2, 0)]
+  expect cases.neighbors(at(1, 6)) == [at(2, 6), at(1, 4)]
   expect cases.neighbors(at(2, 5)).is_empty()
 }
 
 test "the easiest case is the slowest and most level" {
-  expect grid_of("0.7,0.3", "-4,-1,2").easiest() == at(0.3, -1)
+  expect grid_of("0.7,0.3", "-4,-1,2").easiest_first()[0] == at(0.3, -1)
 }

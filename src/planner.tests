@@ -1,0 +1,118 @@
+import sim
+import ./grid { Number }
+import ./helpers { at, grid_of, lift_of }
+import ./outcomes { Outcome }
+
+fn plan_of(speeds: Str, angles: Str, check: Check = :all) -> Plan {
+  grid = grid_of(speeds, angles)
+  tolerance = Tolerance { lift: 0.01, drag: 0.001 }
+  Plan { grid, cold_starts: [grid.easiest_first()[0]], halvings: 2, check, branches: 2, tolerance }
+}
+
+// Runs a plan to its end. `pick` chooses which of the running solvers ends next.
+fn carry_out(
+  edit ledger: Ledger,
+  take planner: Planner,
+  licenses: Int,
+  pick: fn(Int) -> Int,
+  solve: fn(Ledger, Attempt) -> Outcome,
+) {
+  var running = List<RunId>()
+  loop {
+    while running.size < licenses and planner.next(ledger) is some(attempt) {
+      running.push(ledger.start(attempt))
+    }
+
+    if running.is_empty() { return }
+    id = running.remove(pick(running.size))
+    ledger.end(id, solve(ledger, ledger.runs[id].attempt))
+  }
+}
+
+fn swept(plan: Plan, licenses: Int, solve: fn(Ledger, Attempt) -> Outcome) -> Ledger {
+  var ledger = Ledger()
+  carry_out(edit ledger, Planner(plan), licenses, _ => 0, solve)
+  ledger
+}
+
+fn angles_run(ledger: Ledger) -> List<Number> { ledger.runs.map(run => run.attempt.point.angle) }
+
+test "the table grows outward from one cold start" {
+  ledger = swept(plan_of("1", "-2:2:1", :off), each(1, 3), (_, _) => lift_of(0))
+  expect angles_run(ledger) == [0, 1, -1, 2, -2]
+  expect ledger.runs.map(run => run.attempt.seed) == [none, 0, 0, 1, 2]
+}
+
+test "empty cells are filled before any is checked" {
+  ledger = swept(plan_of("1", "0:2:1"), 1, (_, _) => lift_of(0))
+  expect angles_run(ledger) == [0, 1, 2, 0, 1]
+}
+
+test "a case is approached once from each side that was asked for" {
+  (check, runs) = each((Check.off, 9), (Check.angles, 15), (Check.all, 25))
+  expect swept(plan_of("1:3:1", "0:2:1", check), 1, (_, _) => lift_of(0)).runs.size == runs
+}
+
+test "the whole of a hysteresis loop is found" {
+  // The flow separates above 14 degrees, and stays so until it's below 10.
+  plan = plan_of("1", "6:18:2")
+  ledger = swept(plan, each(1, 4), (so_far, attempt) => {
+    was_stalled = attempt.seed is some(seed) and so_far.runs[seed].outcome == lift_of(0.5)
+    angle = attempt.point.angle
+    lift_of(if angle > 14 or (was_stalled and angle >= 10) { 0.5 } else { 1 })
+  })
+
+  disputed =
+    plan.grid.points().filter(point => plan.tolerance.to_show(ledger.answers_at(point)).size > 1)
+  expect disputed == [at(1, 10), at(1, 12), at(1, 14)]
+}
+
+test "cases beyond a wall are started cold, and the table grows from there" {
+  ledger = swept(plan_of("1", "0:3:1", :off), 1, (_, attempt) => {
+    if 0 < attempt.point.angle < 2 { :failed(:stalled) } else { lift_of(0) }
+  })
+
+  colds = ledger.runs.filter(run => run.attempt.seed is none).map(run => run.attempt.point.angle)
+  expect colds == [0, 1, 2] and ledger.is_solved(at(1, 3))
+}
+
+test "a larger grid reuses what's solved" {
+  var ledger = swept(plan_of("1", "0,2", :off), 1, (_, _) => lift_of(0))
+  carry_out(edit ledger, Planner(plan_of("1", "0:3:1", :off)), 1, _ => 0, (_, _) => lift_of(0))
+  expect angles_run(ledger) == [0, 2, 1, 3]
+}
+
+type Licenses = Int where 1 <= it <= 5
+type Percent = Int where 0 <= it <= 100
+
+test "whatever the solver does, the sweep ends with every case tried" (
+  licenses: Licenses,
+  check: Check,
+  failing: Percent,
+) {
+  plan = plan_of("1:3:1", "0:2:1", check)
+  var ledger = Ledger()
+  carry_out(
+    edit ledger,
+    Planner(plan),
+    licenses,
+    count => Sim.below(count),
+    (_, _) => {
+      if Sim.below(100) < failing { :failed(:diverged) } else { lift_of(Number(Sim.below(1000))) }
+    },
+  )
+
+  for point in plan.grid.points() {
+    if ledger.is_solved(point) { continue }
+    seeds = ledger.runs.filter(run => run.attempt.point == point).map(run => run.attempt.seed)
+    expect seeds.has(none)
+    for neighbor in plan.grid.neighbors(point) {
+      if ledger.settled_at(neighbor).first() is some(seed) { expect seeds.has(seed) }
+    }
+  }
+
+  expect Set.of(ledger.runs.map(run => run.attempt)).size == ledger.runs.size
+
+  var resumed = Planner(plan)
+  expect resumed.next(ledger) is none
+}
