@@ -1,0 +1,161 @@
+// Runs the outside solver on one case, and stops it if it's hopeless.
+import cli
+import error
+import exec
+import io
+import streams
+import system
+import tasks
+import ./grid { show }
+import ./ledger { Attempt, RunId }
+import ./monitor { Criteria, Ending, Monitor }
+import ./outcomes { Outcome }
+import ./study { Study }
+
+// How often a quiet solver's output is looked at.
+const poll_interval = 100ms
+
+pub data Solver {
+  program: cli.Setting,
+  criteria: Criteria,
+  time_limit: Duration,
+  // How long a stopped solver has to exit, between SIGTERM and SIGKILL.
+  grace: Duration,
+}
+
+// Fails only for a reason that's no fault of the case, such as a missing solver or a full disk.
+pub fn Solver.run(self, study: Study, id: RunId, attempt: Attempt) -> Outcome {
+  // Whether this returns, fails or is canceled, a solver that it started has been seen to exit.
+  claim after exec.start(_, _) returned :started(_) {
+    exec.wait_for_end returned :exited(_) | :killed(_)
+  }
+
+  // Only `watch` responds to a cancel, so that no other step is left half done.
+  var output = tasks.uncanceled(forever, () => @prepare(study, id))
+  child = tasks.uncanceled(forever, () => @start(study, id, attempt))
+  stopped = @watch(child, edit output) catch e {
+    _ = @finish(child)
+    fail e
+  }
+
+  ending = @finish(child)
+  tasks.uncanceled(forever, () => {
+    wait_for_license(study, id)
+    if stopped is none { output.read_to_end() }
+    outcome = output.monitor.outcome(stopped else ending)
+
+    // A solution has to be on the disk before it's recorded as fit to seed others.
+    if outcome is :settled(_) { io.sync_tree(study.run_folder(id)) }
+    outcome
+  })
+}
+
+fn Solver.prepare(self, study: Study, id: RunId) -> Output {
+  io.make_folders(study.run_folder(id))
+  io.make_folders(study.logs(), durable: false)
+  file = io.open_to_write(study.output_log(id), durable: false)
+  Output { file, monitor: Monitor(@criteria) }
+}
+
+fn Solver.start(self, study: Study, id: RunId, attempt: Attempt) -> exec.Child {
+  var words: List<Text> = [
+    show(attempt.point.speed),
+    show(attempt.point.angle),
+    io.real_path(study.run_folder(id)),
+  ]
+  if attempt.seed is some(seed) { words.push(io.real_path(study.run_folder(seed))) }
+
+  // The solver's processes inherit this lock, so it lasts as long as they do, even if this program
+  // is killed.
+  lock = io.open_to_write(study.license_lock(id), durable: false)
+  lock.lock()
+  inherited = match Exec.from_file(lock.handle, 0) {
+    :ok(descriptor) => descriptor
+    :failed(reason) => fail lock.error(reason)
+  }
+
+  options = exec.Start {
+    // With files in place of pipes, a solver can never be held up by what it prints as it exits.
+    output: :file(study.output_log(id), :truncate),
+    error: :file(study.error_log(id), :truncate),
+    extra_fds: [inherited.id()],
+    // A solver is usually a script, and hasn't exited until all that it started has.
+    group: :tree(@grace),
+  }
+
+  match exec.start(exec.any_program(@program.setting(), words), options) {
+    :started(child) => child
+    :not_runnable => fail error.other("can't run {@program.text()}: it isn't a program")
+    :failed(reason) => fail error.other("can't run {@program.text()}: {reason}")
+  }
+}
+
+// Returns why the solver should be stopped, or none if it exits by itself.
+fn Solver.watch(self, child: exec.Child, edit output: Output) -> Ending? {
+  started = Clock.monotonic()
+  while not Exec.has_ended(child) {
+    has_more = tasks.uncanceled(forever, () => output.read_chunk())
+    if output.monitor.hopeless is some(failure) { return :failed(failure) }
+    if tasks.is_canceled() { return :interrupted }
+    if Clock.monotonic() - started >= @time_limit { return :failed(:timed_out) }
+
+    _ = if has_more { tasks.yield_now() } else { exits_within(child, poll_interval) }
+  }
+
+  none
+}
+
+fn exits_within(child: exec.Child, time: Duration) -> Bool {
+  tasks.limit_waits(time, () => Exec.wait_without_reaping(child)) is :exited
+}
+
+// Stops the solver if it's still running, and waits for it to exit, however long that takes.
+fn Solver.finish(self, child: exec.Child) -> Ending {
+  ending: Ending = tasks.uncanceled(forever, () => {
+    if not Exec.has_ended(child) {
+      _ = Exec.signal(child, :term, group: true)
+      if not exits_within(child, @grace) { _ = Exec.signal(child, :kill, group: true) }
+    }
+
+    // What had to be killed may have been in the middle of writing the solution.
+    killed_leftovers = exec.wait_and_kill_leftovers(child) == true
+    match exec.wait_for_end(child) {
+      :exited(0) => if killed_leftovers { Ending.failed(:left_processes) } else { Ending.clean }
+      :exited(code) => Ending.failed(:exited(code))
+      :killed(signal) => Ending.failed(:killed(signal))
+      :gone | :timed_out => panic("this is the only wait for the solver, and it has no time limit")
+    }
+  })
+
+  // A batch system signals a whole job at once, and that isn't the fault of the case.
+  if ending is :failed(_) and tasks.is_canceled() { :interrupted } else { ending }
+}
+
+// Waits until none of this run's processes is left, including any that couldn't be killed.
+pub fn wait_for_license(study: Study, id: RunId) {
+  _lock = io.lock(study.license_lock(id))
+  io.remove(study.license_lock(id), durable: false)
+}
+
+// A solver's standard output, which is read as it grows.
+type Output {
+  file: io.File,
+  monitor: Monitor,
+  offset: Size = 0,
+  lines: streams.LineReader = streams.LineReader.new(system.no_limit),
+}
+
+// Returns false if there was nothing new.
+fn Output.read_chunk(edit self) -> Bool {
+  @read_lines(@file.next_at(edit @offset) else return false, is_last: false)
+  true
+}
+
+fn Output.read_to_end(edit self) {
+  while @read_chunk() { _ = tasks.yield_now() }
+  @read_lines([], is_last: true)
+}
+
+fn Output.read_lines(edit self, take chunk: List<u8>, is_last: Bool) {
+  while @lines.next_from_buffer(edit chunk, is_last) { @monitor.read(@lines.line()) }
+}

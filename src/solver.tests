@@ -1,0 +1,65 @@
+import exec { Script, ScriptStep }
+import server/scenarios { read_file, run_command }
+
+with scenarios
+
+data Options is cli.Cli { solver: cli.Setting, cancel_after: Duration = 24h }
+
+// Runs one case, and prints what came of it and how many seconds that took.
+fn run_one() -> u8 {
+  options = cli.read<Options>("test") catch e { return cli.report(e) }
+  criteria = Criteria { target: 1e-6, blow_up: 1000.0, patience: 3, warm_up: 0 }
+  solver = Solver { program: options.solver, criteria, time_limit: 1m, grace: 20s }
+  attempt = Attempt { point: grid.Point { speed: 0.5, angle: -2 }, seed: none }
+  started = Clock.monotonic()
+  outcome = tasks.cancel_when(
+    () => solver.run(Study { top: "wing" }, 0, attempt),
+    () => { _ = tasks.sleep(options.cancel_after) },
+  ) catch e {
+    Console.print("{e}")
+    return 1
+  }
+
+  Console.print("{outcome.describe()} after {(Clock.monotonic() - started).seconds()}s")
+  0
+}
+
+fn expect_run(script: Script, expected: Str, arguments: Str = "") {
+  scenarios.run(run_one, autostart: false, () => {
+    Exec.register("cfd", script)
+    expect run_command("--solver cfd {arguments}").stdout == "{expected}\n"
+  })
+}
+
+const converges: ScriptStep = :stdout("residual 1e-7\nlift 0.5\ndrag 0.01")
+const blows_up: ScriptStep = :stdout("residual nan\n")
+
+test "a line may arrive in pieces, and the last needs no newline" {
+  steps: List<ScriptStep> = [:stdout("residual 1e"), :sleep(5s), :stdout("-7\nlift 1\ndrag 1")]
+  expect_run(Script { steps }, "settled after 5s")
+}
+
+test "a solver that fails after converging hasn't settled" {
+  expect_run(Script { steps: [converges], code: 4 }, "exited with code 4 after 0s")
+}
+
+test "a hopeless run is stopped at once" {
+  expect_run(Script { steps: [:sleep(2s), blows_up, :sleep(1h)] }, "diverged after 2s")
+}
+
+test "a run that ignores the stop isn't over until it has been killed" {
+  expect_run(Script { steps: [blows_up, :sleep(1h)], ignores_signals: true }, "diverged after 20s")
+}
+
+test "a run that hangs is stopped at its time limit, even if it has converged" {
+  expect_run(Script { steps: [converges, :sleep(1h)] }, "ran out of time after 60s")
+}
+
+test "an interrupted run still gets its time to exit" {
+  script = Script { steps: [converges, :sleep(1h)], ignores_signals: true }
+  expect_run(script, "was interrupted after 23s", "--cancel-after 3s")
+}
+
+test "a solver that can't start isn't a failed case" {
+  expect_run(Script { runnable: false }, "can't run cfd: it isn't a program")
+}

@@ -1,0 +1,15 @@
+// The folder that holds everything about one wing.
+import system
+import ./ledger { RunId }
+
+pub data Study { top: Path }
+
+pub fn Study.runs(self) -> Path { "{@top}/runs" }
+pub fn Study.logs(self) -> Path { "{@top}/logs" }
+
+// This one belongs to the solver, which leaves its solution there.
+pub fn Study.run_folder(self, id: RunId) -> Path { "{@top}/runs/{id}" }
+
+pub fn Study.output_log(self, id: RunId) -> Path { "{@top}/logs/{id}.out" }
+pub fn Study.error_log(self, id: RunId) -> Path { "{@top}/logs/{id}.err" }
+pub fn Study.license_lock(self, id: RunId) -> Path { "{@top}/logs/{id}.lock" }
