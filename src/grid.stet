@@ -94,7 +94,7 @@ pub fn Grid.has(self, point: Point) -> Bool {
 pub fn Grid.neighbors(self, point: Point) -> List<Point> {
   if not @has(point) { return [] }
 
-  // With speeds first, each row of the table tends to be entered once, and then filled by angle.
+  // With speeds first, each speed tends to be reached once, and then filled in by angle.
   @speeds.beside(point.speed).map(speed => Point { ..point, speed })
     + @angles.beside(point.angle).map(angle => Point { ..point, angle })
 }

@@ -1,0 +1,71 @@
+import ./helpers { add_run, at, grid_of, lift_of }
+import ./ledger { Attempt }
+
+// A wing that's pitched up through a stall and back, and that can't be solved at its higher speed.
+fn with_report(check: fn(Report)) {
+  var ledger = Ledger()
+  root = add_run(edit ledger, at(0.3, 12), none, lift_of(1.4))
+  _ = add_run(edit ledger, at(0.3, 16), root, :failed(:diverged))
+  middle = add_run(edit ledger, at(0.3, 14), root, lift_of(1.5))
+  top = add_run(edit ledger, at(0.3, 16), middle, lift_of(0.8))
+  _ = add_run(edit ledger, at(0.3, 12), top, lift_of(0.9))
+  _ = ledger.start(Attempt { point: at(0.8, 12), seed: root })
+
+  grid = grid_of("0.3,0.8", "12,16")
+  check(Report { ledger, grid, tolerance: Tolerance { lift: 0.01, drag: 0.001 } })
+}
+
+test "a cell has both of two answers, in the same order in each table" {
+  with_report(report => {
+    expect report.csv(:lift) == "angle\\speed,0.3,0.8\n12,1.4 | 0.9,\n16,0.8,\n"
+    expect report.csv(:drag) == "angle\\speed,0.3,0.8\n12,0.01 | 0.01,\n16,0.01,\n"
+  })
+}
+
+test "every run is listed with its chain of seeds" {
+  with_report(report => {
+    expect report.csv(:runs) == """
+      run,speed,angle,on_grid,approach,outcome,lift,drag,chain
+      0,0.3,12,yes,from a cold start,settled,1.4,0.01,0
+      1,0.3,16,yes,up from angle 12,diverged,,,0 > 1
+      2,0.3,14,no,up from angle 12,settled,1.5,0.01,0 > 2
+      3,0.3,16,yes,up from angle 14,settled,0.8,0.01,0 > 2 > 3
+      4,0.3,12,yes,down from angle 16,settled,0.9,0.01,0 > 2 > 3 > 4
+      5,0.8,12,yes,up from speed 0.3,hasn't finished,,,0 > 5
+
+      """
+  })
+}
+
+test "the disagreements are the settled runs of each disputed case" {
+  with_report(report => {
+    runs = report.csv(:runs)
+    lines = runs.lines()
+    expect report.csv(:disagreements).lines() == [lines[0], lines[1], lines[5]]
+  })
+}
+
+test "the summary has the tables, the disagreements and what's unsolved" {
+  with_report(report => {
+    expect report.summary() == """
+      Lift
+      angle\\speed  0.3        0.8
+      12           1.4 | 0.9
+      16           0.8
+
+      Drag
+      angle\\speed  0.3          0.8
+      12           0.01 | 0.01
+      16           0.01
+
+      Disagreements
+      run  speed  angle  lift  drag  approach
+      0    0.3    12     1.4   0.01  from a cold start
+      4    0.3    12     0.9   0.01  down from angle 16
+
+      Unsolved (speed,angle): 0.8,12 0.8,16
+      Solved 2 of 4 cases in 6 runs, with 1 disagreement.
+
+      """
+  })
+}
