@@ -45,3 +45,16 @@ test "a running step is waited for, and an interrupted one is repeated" {
   ledger.end(id, :interrupted)
   expect gap.progress(ledger, 3) == :needs(attempt)
 }
+
+test "a step that was killed is repeated by the next sweep, unless it has been bridged" {
+  var ledger = Ledger()
+  gap = Gap { seed: add_run(edit ledger, at(1, 0), none, lift_of(0)), target: at(1, 4) }
+  _ = add_run(edit ledger, at(1, 4), gap.seed, :failed(:killed(9)))
+  later = Retries { earlier_runs: 2 }
+  expect gap.progress(ledger, 1) == :needs(Attempt { point: at(1, 2), seed: gap.seed })
+  expect gap.progress(ledger, 1, later) == :needs(Attempt { point: at(1, 4), seed: gap.seed })
+
+  middle = add_run(edit ledger, at(1, 2), gap.seed, lift_of(0))
+  end = add_run(edit ledger, at(1, 4), middle, lift_of(0))
+  expect gap.progress(ledger, 1, later) == :crossed(end)
+}

@@ -1,7 +1,9 @@
 // The command `neighbor`.
 import cli
+import error
 import io
 import sockets
+import system
 import tasks
 import ./ledger { Ledger }
 import ./options { RunOptions }
@@ -19,10 +21,11 @@ type Action =
 Action is cli.Cli
 
 fn run_sweep(sweep: Sweep) -> u8 {
-  io.make_folders(sweep.study.top)
-  var ledger = Ledger()
-  sweep.run(edit ledger)
-  tasks.uncanceled(forever, () => publish(sweep, ledger))
+  var journal = sweep.open_journal()
+  fault = sweep.run(edit journal)
+  exit_code = tasks.uncanceled(forever, () => publish(sweep, journal.contents.ledger))
+  if fault is some(message) { fail error.other("{system.unquoted_line(message)}") }
+  exit_code
 }
 
 fn publish(sweep: Sweep, ledger: Ledger) -> u8 {

@@ -1,7 +1,9 @@
 // These tests run the real main on a simulated machine, with the solver in fake_solver.tests.
 import csv
 import exec
-import server/scenarios { CommandResult, read_file, run_command, start_command, wait }
+import server/scenarios {
+  CommandResult, read_file, remove_file, run_command, start_command, wait, write_file,
+}
 import ./fake_solver { LicenseServer, Seats }
 
 with scenarios, LicenseServer = Seats {}
@@ -100,6 +102,74 @@ test "a wrong option is refused before anything runs" {
       "--speeds 2:1:1",
     ] {
       expect solve("--speeds 1 --angles 0 {option}").exit_code == 2
+    }
+  })
+}
+
+test "an interrupted sweep carries on, and a finished one runs nothing" {
+  with_licenses(2, () => {
+    options = "--speeds 1 --angles -2:2:2 --licenses 2 --check off"
+    process = start_command("run wing --solver cfd {options}")
+    wait(15s)
+    process.signal(:int)
+    expect process.wait_for_exit(1m) == 130
+
+    expect solve(options).stdout.contains("Solved 3 of 3 cases in 5 runs")
+    expect solve(options).stderr == "" and LicenseServer.checkouts() == 5
+    expect_exact_chains()
+  })
+}
+
+test "two sweeps can't share a folder" {
+  with_licenses(1, () => {
+    codes = simulate(
+      only: [],
+      () => tasks.map_index(2, _ => solve("--speeds 1 --angles 0:8:1").exit_code),
+    )
+    expect codes.sorted() == [0, 1]
+  })
+}
+
+test "results aren't mixed with those of another solver or another target" {
+  with_licenses(1, () => {
+    _ = solve("--speeds 1 --angles 0")
+    result = solve("--speeds 1,2 --angles 0 {each("--solver other", "--residual 1e-9")}")
+    expect result.exit_code == 1 and result.stderr.contains("--solver cfd --residual 0.000001")
+  })
+}
+
+test "a seed that has been deleted isn't passed to the solver" {
+  with_licenses(1, () => {
+    _ = solve("--speeds 1 --angles 0")
+    write_file("copy/journal.jsonl", saved("journal.jsonl"))
+    result = run_command("run copy --solver cfd --speeds 1,2 --angles 0")
+    expect result.exit_code == 1 and LicenseServer.checkouts() == 1
+    expect result.stderr == "neighbor: run 1: \"copy/runs/0\": no such file or folder\n"
+  })
+}
+
+test "an old run's folder isn't used again after the journal is lost" {
+  with_licenses(1, () => {
+    _ = solve("--speeds 1 --angles 0")
+    remove_file("wing/journal.jsonl")
+    expect solve("--speeds 1 --angles 0").stderr.ends_with("isn't in the journal\n")
+  })
+}
+
+test "no recorded result is lost to a kill, a power cut or a failing disk" {
+  // A solver that's killed can't check its license in, so this test can't count them.
+  with_licenses(100, () => {
+    options = "--speeds 2,3 --angles 0 --licenses 2 --check off"
+    first = simulate(() => solve(options))
+    expect solve(options).exit_code == 0
+    expect saved("lift.csv") == "angle\\speed,2,3\n0,1,1\n"
+    expect_exact_chains()
+
+    runs = saved("runs.csv")
+    for line in first.stderr.lines() {
+      if line.words().list() is ["run", id, ..] and line.ends_with(" settled") {
+        expect runs.lines().any(row => row.starts_with("{id},") and row.contains(",settled,"))
+      }
     }
   })
 }

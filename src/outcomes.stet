@@ -15,6 +15,14 @@ pub type Failure =
   | not_converged
   | no_answer
 
+// A crash may come from the machine or the license server, and bad output from the solver's script.
+pub fn Failure.is_due_to_case(self) -> Bool {
+  match self {
+    :diverged | :stalled | :timed_out | :not_converged => true
+    :exited(_) | :killed(_) | :left_processes | :bad_residual | :no_answer => false
+  }
+}
+
 pub fn Failure.describe(self) -> Text {
   match self {
     :diverged => "diverged"

@@ -1,7 +1,7 @@
 // Chooses what to run next. A planner learns everything from the ledger, so a new one can carry on
 // from an earlier sweep's, even on a different grid.
 import ./answers { Answer, Tolerance }
-import ./gaps { Gap }
+import ./gaps { Gap, Retries }
 import ./grid { Grid, Point }
 import ./ledger { Attempt, Ledger, RunId }
 
@@ -21,6 +21,7 @@ pub data Plan {
 
 pub type Planner {
   plan: Plan,
+  retries: Retries,
   // How many of the ledger's settled runs have been considered as seeds.
   considered: Size = 0,
   seeding: Map<Point, List<Answer>> = Map(),
@@ -32,8 +33,8 @@ pub type Planner {
   fallbacks: List<Point>,
 }
 
-pub fn Planner.new(plan: Plan) -> Planner {
-  Planner { plan, fallbacks: plan.grid.easiest_first().reversed() }
+pub fn Planner.new(plan: Plan, retries: Retries = Retries {}) -> Planner {
+  Planner { plan, retries, fallbacks: plan.grid.easiest_first().reversed() }
 }
 
 // Returns none if nothing more can be tried until a run ends.
@@ -66,7 +67,7 @@ fn Planner.prune_frontier(edit self, ledger: Ledger) {
   for gap in replace(edit @frontier, []) {
     if ledger.is_solved(gap.target) {
       if @plan.check.covers(ledger.point(gap.seed), gap.target) { @checks.push_back(gap) }
-    } else if gap.progress(ledger, @plan.halvings) is not :impassable {
+    } else if gap.progress(ledger, @plan.halvings, @retries) is not :impassable {
       @frontier.push(gap)
     }
   }
@@ -83,14 +84,18 @@ fn Check.covers(self, from: Point, to: Point) -> Bool {
 fn cold(point: Point) -> Attempt { Attempt { point, seed: none } }
 
 fn Planner.next_cold_start(self, ledger: Ledger) -> Attempt? {
-  cold(try @plan.cold_starts.first_where(point => gaps.step(ledger, cold(point)) is :needs(_)))
+  cold(
+    try @plan.cold_starts.first_where(
+      point => gaps.step(ledger, cold(point), @retries) is :needs(_)
+    )
+  )
 }
 
 // An empty cell is approached from one side at a time, which leaves licenses for the other cells.
 fn Planner.next_to_fill(self, ledger: Ledger) -> Attempt? {
   var busy = Set<Point>()
   for gap in @frontier {
-    if busy.add(gap.target) and gap.progress(ledger, @plan.halvings) is :needs(attempt) {
+    if busy.add(gap.target) and gap.progress(ledger, @plan.halvings, @retries) is :needs(attempt) {
       return attempt
     }
   }
@@ -101,10 +106,12 @@ fn Planner.next_to_fill(self, ledger: Ledger) -> Attempt? {
 // Once the table has stopped growing, the cases that it didn't reach are started cold.
 fn Planner.next_fallback(edit self, ledger: Ledger) -> Attempt? {
   if not @frontier.is_empty() { return none }
-  if @plan.cold_starts.any(point => gaps.step(ledger, cold(point)) is :waiting) { return none }
+  if @plan.cold_starts.any(point => gaps.step(ledger, cold(point), @retries) is :waiting) {
+    return none
+  }
 
   while @fallbacks.last() is some(point) {
-    if not ledger.is_solved(point) and gaps.step(ledger, cold(point)) is :needs(attempt) {
+    if not ledger.is_solved(point) and gaps.step(ledger, cold(point), @retries) is :needs(attempt) {
       return attempt
     }
 
@@ -119,7 +126,7 @@ fn Planner.next_check(edit self, ledger: Ledger) -> Attempt? {
   while found is none and @checks.pop_front() is some(gap) {
     invariant if found is some(attempt) { ledger.may_start(attempt) }
 
-    progress = gap.progress(ledger, @plan.halvings)
+    progress = gap.progress(ledger, @plan.halvings, @retries)
     if progress is :needs(_) | :waiting { unfinished.push(gap) }
     if progress is :needs(attempt) { found = attempt }
   }

@@ -4,7 +4,7 @@ import ./ledger { RunId }
 
 pub data Study { top: Path }
 
-pub fn Study.runs(self) -> Path { "{@top}/runs" }
+pub fn Study.journal(self) -> Path { "{@top}/journal.jsonl" }
 pub fn Study.logs(self) -> Path { "{@top}/logs" }
 
 // This one belongs to the solver, which leaves its solution there.

@@ -1,9 +1,12 @@
 // Keeps every license at work until the plan is done. Each license is a task that runs one solver
 // at a time, and one more task owns the ledger and hands out the work.
 import error
+import io
 import queue { Queue, Request, Response }
 import system
 import tasks
+import ./gaps { Retries }
+import ./journal { Journal, Setup }
 import ./ledger { Attempt, Ledger, RunId }
 import ./outcomes { Outcome }
 import ./planner { Plan, Planner }
@@ -19,19 +22,49 @@ data Job { id: RunId, attempt: Attempt }
 // A fault is trouble that has nothing to do with the case, such as a solver that can't be started.
 type Reply = ended(RunId, Outcome) | fault(Text)
 
-// If it's canceled, it stops the solvers, and returns once they've exited.
-pub fn Sweep.run(self, edit ledger: Ledger) {
+// Opens the study's journal, and clears up after any sweep that was cut short.
+pub fn Sweep.open_journal(self) -> Journal {
+  io.make_folders(@study.logs())
+  var opened = Journal.open(@study.journal())
+
+  // A solver might restart from what it found in its folder, and its chain would then be wrong.
+  next_folder = @study.run_folder(opened.contents.ledger.runs.size)
+  if io.exists(next_folder) {
+    fail error.other("{next_folder.display()} isn't in the journal")
+  }
+
+  opened.begin_sweep(Setup {
+    solver: @solver.program.text(),
+    residual: @solver.criteria.target,
+    grid: @plan.grid,
+    tolerance: @plan.tolerance,
+  })
+
+  for id in 0..opened.contents.ledger.runs.size {
+    if not opened.contents.ledger.is_running(id) { continue }
+    solver.wait_for_license(@study, id)
+    opened.end(id, :interrupted)
+  }
+
+  opened
+}
+
+// Returns the fault that ended it early, if one did. If it's canceled, or can't write to the
+// journal, it stops the solvers and waits for them to exit.
+pub fn Sweep.run(self, edit journal: Journal) -> Text? {
   Queue<Job>.new(@licenses).with_handle(jobs => Queue<Reply>.new(@licenses).with_handle(replies => {
-    _ = tasks.all(
+    (fault, _) = tasks.all(
       () => {
-        @coordinate(edit ledger, jobs, replies)
+        first_fault = @coordinate(edit journal, jobs, replies)
         queue.close(jobs)
+        first_fault
       },
       () => {
         tasks.each_index(@licenses, _ => @use_license(jobs, replies))
         queue.close(replies)
       },
     )
+    fault
   }))
 }
 
@@ -52,15 +85,16 @@ fn Sweep.use_license(
 // After a fault, nothing more is started, but the runs in progress may finish.
 fn Sweep.coordinate(
   self,
-  edit ledger: Ledger,
+  edit journal: Journal,
   jobs: fn(take Request<Job>) -> Response<Job>,
   replies: fn(take Request<Reply>) -> Response<Reply>,
-) {
-  var planner = Planner(@plan), in_use = 0, fault: Text? = none
+) -> Text? {
+  retries = Retries { earlier_runs: journal.contents.ledger.runs.size }
+  var planner = Planner(@plan, retries), in_use = 0, fault: Text? = none
   loop {
     while in_use < @licenses and fault is none and not tasks.is_canceled() {
-      attempt = planner.next(ledger) else break
-      job = Job { id: ledger.start(attempt), attempt }
+      attempt = planner.next(journal.contents.ledger) else break
+      job = Job { id: journal.start(attempt), attempt }
       if not queue.try_put(jobs, job) { panic("there's room for a job for each license") }
       in_use += 1
     }
@@ -72,15 +106,14 @@ fn Sweep.coordinate(
     in_use -= 1
     match reply {
       :ended(id, outcome) => {
-        if not ledger.is_running(id) { panic("a job gets one reply") }
-        ledger.end(id, outcome)
-        log_end(ledger, id, outcome)
+        journal.end(id, outcome)
+        log_end(journal.contents.ledger, id, outcome)
       }
       :fault(message) => fault = fault else message
     }
   }
 
-  if fault is some(message) { fail error.other("{system.unquoted_line(message)}") }
+  fault
 }
 
 fn log_end(ledger: Ledger, id: RunId, outcome: Outcome) {

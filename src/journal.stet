@@ -1,0 +1,118 @@
+// The ledger as it's saved, with a line of JSON for each event. A line is on the disk before
+// anything is done about it, so a sweep can carry on after a kill or a power cut.
+import error
+import io
+import json { Json }
+import system
+import tasks
+import ./answers { Tolerance }
+import ./grid { Grid }
+import ./ledger { Attempt, Ledger, RunId }
+import ./outcomes { Outcome }
+
+// What a sweep was asked for.
+pub data Setup { solver: Text, residual: F64, grid: Grid, tolerance: Tolerance }
+
+data Started { run: RunId, attempt: Attempt }
+data Ended { run: RunId, outcome: Outcome }
+type Event = sweep(Setup) | started(Started) | ended(Ended)
+
+Event is Json {
+  is_saved = true
+  tag = :member("event")
+}
+
+// What a journal says. `setup` is the latest sweep's.
+pub data Contents { ledger: Ledger = Ledger(), setup: Setup? = none }
+
+// Returns false if the event can't follow those before it.
+fn Contents.apply(edit self, event: Event) -> Bool {
+  match event {
+    :sweep(setup) => @setup = setup
+    :started(Started { run, attempt }) => {
+      if run != @ledger.runs.size or not @ledger.may_start(attempt) { return false }
+      _ = @ledger.start(attempt)
+    }
+    :ended(Ended { run, outcome }) => {
+      if not @ledger.is_running(run) { return false }
+      @ledger.end(run, outcome)
+    }
+  }
+
+  true
+}
+
+// Leaves out a last line that a crash has cut short or left a hole in.
+fn whole_lines(bytes: [u8]) -> [u8] {
+  end = bytes.find_last('\n') else return []
+  start = bytes[..end].find_last('\n').map(newline => newline + 1) else 0
+  _ = json.parse(bytes[start..end]) catch _ { return bytes[..start] }
+  bytes[..end + 1]
+}
+
+fn replay(lines: [u8]) -> Contents {
+  var contents = Contents {}
+  for index, line in lines.split('\n').list() {
+    if line.is_empty() { continue }
+    event = json.decode_saved<Event>(line) catch e {
+      fail error.other("line {index + 1} of the journal can't be read: {e}")
+    }
+
+    if not contents.apply(event) {
+      fail error.other("line {index + 1} of the journal contradicts those before it")
+    }
+  }
+
+  contents
+}
+
+// While a Journal is open, no other sweep can use its study.
+pub type Journal { file: io.Appender, pub readonly contents: Contents }
+
+pub fn Journal.open(path: Path) -> Journal {
+  var file = io.open_appender(path, wait: 0s) catch io.Error { reason: :busy, .. } {
+    fail error.other("another sweep is using this folder")
+  }
+
+  bytes = file.file.read_all()
+  lines = whole_lines(bytes)
+  contents = replay(lines)
+  file.cut_to(lines.size)
+  Journal { file, contents }
+}
+
+fn Journal.record(edit self, event: Event) {
+  // The caller only goes on once the event is on the disk.
+  claim if succeeds { io.Appender.sync returned _ }
+
+  if not @contents.apply(event) { panic("a sweep's own events are in order") }
+  tasks.uncanceled(forever, () => {
+    @file.add("{json.encode(event)}\n")
+    @file.sync()
+  })
+}
+
+pub fn Journal.begin_sweep(edit self, setup: Setup) {
+  // Earlier results seed this sweep's runs, so they have to be settled by its standards too.
+  if @contents.setup is some(earlier) and not @contents.ledger.settled.is_empty() {
+    if earlier.solver != setup.solver or earlier.residual != setup.residual {
+      fail error.other(
+        "this folder has results from --solver {earlier.solver} --residual {earlier.residual}, so use those or a new folder"
+      )
+    }
+  }
+
+  @record(:sweep(setup))
+}
+
+pub fn Journal.start(edit self, attempt: Attempt) -> RunId {
+  proved require @contents.ledger.may_start(attempt)
+
+  run = @contents.ledger.runs.size
+  @record(:started(Started { run, attempt }))
+  run
+}
+
+pub fn Journal.end(edit self, run: RunId, outcome: Outcome) {
+  @record(:ended(Ended { run, outcome }))
+}
