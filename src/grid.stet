@@ -46,7 +46,7 @@ pub Axis is Shown {
 }
 
 pub Axis is FromText {
-  misfit = "must be numbers or FIRST:LAST:STEP ranges, such as 0:10:2,11,12.5"
+  misfit = "must be numbers or FIRST:LAST:STEP ranges of up to 1,000 steps, such as 0:10:2,12.5"
 
   fn read(text: Str) -> Axis? {
     var values = List<Number>()
@@ -57,13 +57,17 @@ pub Axis is FromText {
   }
 }
 
+// A mistyped step could ask for billions of cases. An axis that's really longer can list several
+// ranges.
+type Steps = Int where 0 <= it <= 1000
+
 // Reads FIRST:LAST:STEP, or a single number.
 fn read_range(text: Str) -> List<Number>? {
   match text.split(':').map(part => Number.read(part.trim())) {
     [some(value)] => [value]
     [some(first), some(last), some(step)] if first <= last and step > 0 => {
-      count = try Size.of(distance(first, last) / step.units + 1)
-      List.filled_by(count, index => Number.units(Int(i128(index) * step.units + first.units)))
+      steps = try Steps.of(distance(first, last) / step.units)
+      List.filled_by(steps + 1, index => Number.units(Int(i128(index) * step.units + first.units)))
     }
     else => none
   }

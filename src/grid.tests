@@ -15,6 +15,11 @@ test "a malformed axis is refused" {
   expect Axis.read(text) is none
 }
 
+test "a range with a mistyped step is refused before it fills memory" {
+  expect Axis.read("0:1:0.001")?.values.size == 1001
+  expect Axis.read(each("0:1001:1", "9:9e9:9")) is none
+}
+
 test "a point reads back from its text" (point: Point) { expect Point.read("{point}") == point }
 
 test "a malformed point is refused" { expect Point.read(each("", "1", "1,", "1,2,3")) is none }
