@@ -8,10 +8,10 @@ pub data Gap { seed: RunId, target: Point }
 pub type Progress = needs(Attempt) | waiting | crossed(RunId) | impassable
 
 // Which failures get another try. None of a sweep's own do, or it might never end.
-pub data Retries { earlier_runs: Size = 0 }
+pub data Retries { earlier_runs: Size = 0, any_failure: Bool = false }
 
 fn Retries.cover(self, id: RunId, failure: Failure) -> Bool {
-  id < @earlier_runs and not failure.is_due_to_case()
+  id < @earlier_runs and (@any_failure or not failure.is_due_to_case())
 }
 
 // How far a single step has got, with no halfway cases.

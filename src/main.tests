@@ -120,6 +120,16 @@ test "an interrupted sweep carries on, and a finished one runs nothing" {
   })
 }
 
+test "a case that failed is tried again with more halvings, or when asked" {
+  with_licenses(1, () => {
+    options = "--speeds 2,3 --angles 0"
+    expect solve("{options} --time-limit 1s").exit_code == 3
+    expect solve(options).exit_code == 3 and LicenseServer.checkouts() == 2
+    expect solve("{options} --retry --halvings 0").stdout.contains("Solved 1 of 2")
+    expect solve(options).exit_code == 0
+  })
+}
+
 test "two sweeps can't share a folder" {
   with_licenses(1, () => {
     codes = simulate(

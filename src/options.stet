@@ -30,6 +30,7 @@ pub data RunOptions {
   warm_up: Size = 10,              // how many residuals to let pass before judging a run
   time_limit: TimeLimit?,          // stop a run after this long
   grace: Duration = 30s,           // how long a stopped run has to exit before it's killed
+  retry: Bool,                     // try again whatever failed in earlier sweeps
 }
 
 pub RunOptions is cli.Cli {
@@ -69,5 +70,5 @@ pub fn RunOptions.sweep(self, study: Study) -> Sweep {
     grace: @grace,
   }
 
-  Sweep { study, plan, solver, licenses: @licenses }
+  Sweep { study, plan, solver, licenses: @licenses, retries_all: @retry }
 }

@@ -15,7 +15,7 @@ import ./study { Study }
 
 pub type Licenses = Int where 1 <= it <= 1000
 
-pub data Sweep { study: Study, plan: Plan, solver: Solver, licenses: Licenses }
+pub data Sweep { study: Study, plan: Plan, solver: Solver, licenses: Licenses, retries_all: Bool }
 
 data Job { id: RunId, attempt: Attempt }
 
@@ -89,7 +89,7 @@ fn Sweep.coordinate(
   jobs: fn(take Request<Job>) -> Response<Job>,
   replies: fn(take Request<Reply>) -> Response<Reply>,
 ) -> Text? {
-  retries = Retries { earlier_runs: journal.contents.ledger.runs.size }
+  retries = Retries { earlier_runs: journal.contents.ledger.runs.size, any_failure: @retries_all }
   var planner = Planner(@plan, retries), in_use = 0, fault: Text? = none
   loop {
     while in_use < @licenses and fault is none and not tasks.is_canceled() {
