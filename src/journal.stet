@@ -66,6 +66,9 @@ fn replay(lines: [u8]) -> Contents {
   contents
 }
 
+// This takes no lock, so it can be called during a sweep.
+pub fn load(path: Path) -> Contents { replay(whole_lines(io.open(path).read_all())) }
+
 // While a Journal is open, no other sweep can use its study.
 pub type Journal { file: io.Appender, pub readonly contents: Contents }
 

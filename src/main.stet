@@ -5,6 +5,8 @@ import io
 import sockets
 import system
 import tasks
+import ./grid { Point }
+import ./journal
 import ./ledger { Ledger }
 import ./options { RunOptions }
 import ./report { Report, Sheet }
@@ -16,14 +18,16 @@ const exit_unsolved: u8 = 3
 
 // Fills tables of lift and drag, starting each case from a solved neighbor.
 type Action =
-  | run(folder: cli.File, RunOptions)  // solve a grid of cases
+  | run(folder: cli.File, RunOptions)        // solve a grid of cases
+  | report(folder: cli.File)                 // print the results so far
+  | ancestry(folder: cli.File, case: Point)  // print how each answer at SPEED,ANGLE was reached
 
 Action is cli.Cli
 
 fn run_sweep(sweep: Sweep) -> u8 {
-  var journal = sweep.open_journal()
-  fault = sweep.run(edit journal)
-  exit_code = tasks.uncanceled(forever, () => publish(sweep, journal.contents.ledger))
+  var opened = sweep.open_journal()
+  fault = sweep.run(edit opened)
+  exit_code = tasks.uncanceled(forever, () => publish(sweep, opened.contents.ledger))
   if fault is some(message) { fail error.other("{system.unquoted_line(message)}") }
   exit_code
 }
@@ -38,9 +42,24 @@ fn publish(sweep: Sweep, ledger: Ledger) -> u8 {
   if report.unsolved().is_empty() { 0 } else { exit_unsolved }
 }
 
+fn print_saved(study: Study, text_of: fn(Report) -> Text) -> u8 {
+  saved = journal.load(study.journal())
+  setup = saved.setup else fail error.other("no sweep has begun in this folder")
+  io.write_stdout(text_of(Report {
+    ledger: saved.ledger,
+    grid: setup.grid,
+    tolerance: setup.tolerance,
+  }))
+
+  0
+}
+
 fn perform(action: Action) -> u8 {
   match action {
     :run(folder, options) => run_sweep(options.sweep(Study { top: folder.path() }))
+    :report(folder) => print_saved(Study { top: folder.path() }, saved => saved.summary())
+    :ancestry(folder, point) =>
+      print_saved(Study { top: folder.path() }, saved => saved.ancestry(point))
   }
 }
 

@@ -183,3 +183,31 @@ test "no recorded result is lost to a kill, a power cut or a failing disk" {
     }
   })
 }
+
+test "the results can be read during a sweep, and after it" {
+  with_licenses(1, () => {
+    expect run_command("report wing").exit_code == 1
+    process = start_command("run wing --solver cfd --speeds 1 --angles 0,2")
+    wait(15s)
+    expect run_command("report wing").stdout.contains("Solved 1 of 2 cases in 2 runs")
+    expect process.wait_for_exit(1m) == 0
+    expect run_command("report wing") == CommandResult { stdout: process.stdout() }
+  })
+}
+
+test "a case's ancestry shows its failures, and each step to its answer" {
+  with_licenses(1, () => {
+    _ = solve("--speeds 2,3 --angles -2")
+    expect run_command("ancestry wing 3.0,-2").stdout == """
+      Run 1, up from speed 2, diverged.
+
+      Run 3, up from speed 2.5, settled.
+      run  speed  angle  lift  drag  approach
+      0    2      -2     1     0.02  from a cold start
+      2    2.5    -2     1     0.02  up from speed 2
+      3    3      -2     1     0.02  up from speed 2.5
+
+      """
+    expect run_command("ancestry wing 7,7").stdout == "Nothing has been run at 7,7.\n"
+  })
+}

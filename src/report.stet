@@ -131,3 +131,15 @@ pub fn Report.summary(self) -> Text {
   text.add(" in {@ledger.runs.size.with_noun("run", "runs")},")
   text + " with {disputed.size.with_noun("disagreement", "disagreements")}.\n"
 }
+
+// Every run of one case, with the whole chain behind each that settled.
+pub fn Report.ancestry(self, point: Point) -> Text {
+  var paragraphs = List<Text>()
+  for id, run in @ledger.runs {
+    if run.attempt.point != point { continue }
+    chain = if @ledger.has_settled(id) { @listing(@ledger.chain(id)) } else { "" }
+    paragraphs.push("Run {id}, {@approach(id)}, {@status(id)}.\n{chain}")
+  }
+
+  if paragraphs.is_empty() { "Nothing has been run at {point}.\n" } else { paragraphs.join("\n") }
+}
