@@ -9,7 +9,7 @@ pub data Criteria {
   // A run has diverged once its residual is over this many times its lowest.
   blow_up: F64,
   // A run has stalled after this many residuals with no progress.
-  patience: Size,
+  patience: Int,
   // This many residuals aren't judged, since the error often rises as a seed's flow readjusts.
   warm_up: Size,
 }

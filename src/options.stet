@@ -8,7 +8,7 @@ import ./solver { Solver }
 import ./study { Study }
 import ./sweep { Licenses, Sweep }
 
-type Count = Size where it >= 1
+type Count = Int where it >= 1
 type Residual = F64 where it > 0.0, "must be above 0"
 type Factor = F64 where it > 1.0, "must be above 1"
 type TimeLimit = Duration where it > 0s, "must be above 0s"

@@ -15,7 +15,7 @@ pub data Plan {
   check: Check,
   // How many of a case's disagreeing answers seed its neighbors. Without this limit, a solver that
   // never repeats itself would be run forever.
-  branches: Size,
+  branches: Int,
   tolerance: Tolerance,
 }
 

@@ -1,0 +1,22 @@
+#!/bin/sh
+# Runs README.md's example through the built program, $PROGRAM.
+set -eu
+
+code=0
+"$PROGRAM" run wing --solver "$(dirname "$0")/../demo/solver.sh" \
+  --speeds 0.4:0.8:0.2 --angles 0:16:4 --licenses 3 > out 2> err || code=$?
+test "$code" = 3
+
+diff - wing/lift.csv <<'END'
+angle\speed,0.4,0.6,0.8
+0,0.218,0.25,0.333
+4,0.611,0.7,0.933
+8,1.004,1.15,1.533
+12,1.397 | 0.851,1.6 | 0.975,2.133
+16,0.917,1.05,
+END
+
+grep -q 'Unsolved (speed,angle): 0.8,16$' out
+"$PROGRAM" report wing | diff - out
+"$PROGRAM" ancestry wing 0.8,0 > ancestry
+grep -q 'from a cold start' ancestry
