@@ -41,7 +41,7 @@ pub fn Solver.run(self, study: Study, id: RunId, attempt: Attempt) -> Outcome {
   ending = @finish(child)
   tasks.uncanceled(forever, () => {
     wait_for_license(study, id)
-    if stopped is none { output.read_to_end() }
+    if stopped is none { output.read_to_end(ending) }
     outcome = output.monitor.outcome(stopped else ending)
 
     // A solution has to be on the disk before it's recorded as fit to seed others.
@@ -151,9 +151,11 @@ fn Output.read_chunk(edit self) -> Bool {
   true
 }
 
-fn Output.read_to_end(edit self) {
+fn Output.read_to_end(edit self, ending: Ending) {
   while @read_chunk() { _ = tasks.yield_now() }
-  @read_lines([], is_last: true)
+
+  // A solver that crashed may have printed only part of its last line.
+  if ending is :clean { @read_lines([], is_last: true) }
 }
 
 fn Output.read_lines(edit self, take chunk: List<u8>, is_last: Bool) {

@@ -43,6 +43,15 @@ test "a solver that fails after converging hasn't settled" {
   expect_run(Script { steps: [converges], code: 4 }, "exited with code 4 after 0s")
 }
 
+test "a line that a crash cut short doesn't hide the crash" {
+  expect_run(Script { steps: [:stdout("residual 1e")], code: 4 }, "exited with code 4 after 0s")
+}
+
+test "a stopped run hasn't settled, even if it goes on to exit cleanly" {
+  script = Script { steps: [converges, :sleep(70s)], ignores_signals: true }
+  expect_run(script, "ran out of time after 70s")
+}
+
 test "a hopeless run is stopped at once" {
   expect_run(Script { steps: [:sleep(2s), blows_up, :sleep(1h)] }, "diverged after 2s")
 }
