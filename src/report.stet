@@ -127,7 +127,7 @@ pub fn Report.summary(self) -> Text {
   }
 
   cases = @grid.points().size
-  text.add("Solved {cases - unsolved.size} of {cases.with_noun("case", "cases")}")
+  text.add("Solved {(cases - unsolved.size).with_commas()} of {cases.with_noun("case", "cases")}")
   text.add(" in {@ledger.runs.size.with_noun("run", "runs")},")
   text + " with {disputed.size.with_noun("disagreement", "disagreements")}.\n"
 }

@@ -7,3 +7,7 @@ chmod +x solver
 "$PROGRAM" run wing --solver ./solver --speeds 0.3,0.5 --angles -2,2 --licenses 2 > out 2> err
 printf 'angle\\speed,0.3,0.5\n-2,-2,-2\n2,2,2\n' | diff - wing/lift.csv
 printf 'angle\\speed,0.3,0.5\n-2,0.3,0.5\n2,0.3,0.5\n' | diff - wing/drag.csv
+
+# A large grid takes one cold start, and a run each way between every two neighbors.
+"$PROGRAM" run large --solver ./solver --speeds 1:25:1 --angles 1:40:1 --licenses 8 > out 2> err
+grep -qx 'Solved 1,000 of 1,000 cases in 3,871 runs, with 0 disagreements.' out
