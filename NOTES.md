@@ -13,3 +13,20 @@
 5. A run that was stopped, crashed or didn't converge is never taken for a result.
 6. A sweep comes to an end, and every case then has an answer or is reported as unsolved.
 7. An interruption loses no result that was recorded.
+
+## Other rules
+- Speeds, angles, lift and drag have nine decimal places, and lie within about 9 billion of zero. The solver's lift and drag are rounded to fit, and count only if no unconverged residual follows them.
+- One range has at most 1,000 steps, to catch a typo, but an axis may list any number of ranges. There are at most 1,000 licenses.
+- A step changes the speed or the angle, and never both. Empty cells get licenses before checks do.
+- A halfway case seeds only the steps across its own gap.
+- Once the table stops growing, each case that's still unsolved gets one cold start, and the table grows on from any that settles.
+- A difference of exactly the tolerance is agreement. Where all of a case's answers agree, its cell has the first to settle.
+- Answers beyond `--branches` are kept and reported, but seed nothing.
+- A check that never settles isn't a disagreement. Its runs are in runs.csv and the case's ancestry.
+- A hopeless history fails a run even if it recovers before it can be stopped. A residual that's NaN, infinite, negative or unreadable is hopeless even in the warm-up.
+- A run has no time limit unless one is given. Processes that a solver leaves behind get `--grace` to exit, and are then killed.
+- A later sweep repeats interrupted runs, crashes and malformed output by itself. It repeats a run that diverged, stalled, ran out of time or didn't converge only with `--retry`. It repeats no step that halfway cases have got past.
+- Once a folder has a result, a sweep there has to give the same `--solver`, spelled the same, and the same `--residual`. Only one sweep uses a folder at a time, and sweeps in different folders don't share their count of licenses.
+- If the solver can't be started, or a seed's folder is missing, nothing more is started. The runs in progress finish, and the command exits with 1.
+- A second Ctrl-C kills the command and its solvers at once. The next sweep waits until those are gone, by a lock that each solver inherits as descriptor 3.
+- The CSV files are written when a sweep ends. `report` uses the latest sweep's grid and tolerances.
