@@ -99,7 +99,9 @@ pub fn Ledger.answers_at(self, point: Point) -> List<Answer> {
   }
 
   claim every answer in result {
-    any run in @runs { run.attempt.point == point and run.answer() == answer }
+    any run in @runs {
+      run.attempt.point == point and run.outcome == Outcome.settled(answer)
+    }
   }
 
   @settled_at(point).map(id => @runs[id].answer() else panic("the run has settled"))
@@ -119,6 +121,8 @@ pub fn Ledger.chain(self, id: RunId) -> List<RunId> {
   while @runs[oldest].attempt.seed is some(seed) {
     invariant links.size > 0 and links[0] == id and links[links.size - 1] == oldest
     invariant every link in links { link < @runs.size }
+
+    // So far the links are newest first, so each is followed by its seed.
     invariant every i in 1..links.size { @runs[links[i - 1]].attempt.seed == links[i] }
 
     links.push(seed)
