@@ -63,7 +63,7 @@ fn perform(action: Action) -> u8 {
   }
 }
 
-fn main() -> u8 {
+pub fn main() -> u8 {
   action = cli.read<Action>("neighbor") catch e { return cli.report(e) }
 
   // A signal stops the solvers, which get as long as they need to exit.

@@ -42,6 +42,29 @@ pub RunOptions is cli.Cli {
 }
 
 pub fn RunOptions.sweep(self, study: Study) -> Sweep {
+  // Each option goes to the setting that it names.
+  claim if succeeds {
+    result.plan.grid == Grid { speeds: @speeds, angles: @angles }
+      and result.plan.check == @check
+      and result.plan.tolerance.lift == @lift_tolerance
+      and result.plan.tolerance.drag == @drag_tolerance
+      and result.plan.branches == @branches
+      and result.plan.halvings == @halvings
+      and identical(result.solver.program, @solver)
+      and identical(result.solver.criteria.target, @residual)
+      and identical(result.solver.criteria.blow_up, @blow_up)
+      and result.solver.criteria.patience == @patience
+      and result.solver.criteria.warm_up == @warm_up
+      and result.solver.time_limit == (@time_limit else forever)
+      and result.solver.grace == @grace
+      and result.licenses == @licenses
+      and result.retries_all == @retry
+      and result.study.top == study.top
+  }
+
+  claim if succeeds and not @from.is_empty() { result.plan.cold_starts == @from }
+  claim fails == any point in @from { not Grid { speeds: @speeds, angles: @angles }.has(point) }
+
   grid = Grid { speeds: @speeds, angles: @angles }
   if not @from.all(point => grid.has(point)) {
     fail cli.invalid("neighbor", "--from has to be a case on the grid")
