@@ -20,6 +20,18 @@ fn Tolerance.stands_for(self, shown: Answer, other: Answer, all: [Answer]) -> Bo
   @agree(shown, other) and all.all(third => not @agree(shown, third) or @agree(other, third))
 }
 
+pub spec fn Tolerance.shows_both(self, shown: [Answer], a: Answer, b: Answer) -> Bool {
+  any for_a in shown {
+    any for_b in shown {
+      @agree(for_a, a)
+        and not @agree(for_a, b)
+        and @agree(for_b, b)
+        and not @agree(for_b, a)
+        and not @agree(for_a, for_b)
+    }
+  }
+}
+
 // Chooses which of a case's answers go in its cell of a table.
 pub fn Tolerance.to_show(self, all: [Answer]) -> List<Answer> {
   // Nothing is averaged or made up.
@@ -29,6 +41,19 @@ pub fn Tolerance.to_show(self, all: [Answer]) -> List<Answer> {
   claim every answer in all {
     any shown in result { @agree(shown, answer) }
   }
+
+  // Both sides of a disagreement are kept: each has an answer that agrees with it and not with the
+  // other side, and those two still disagree.
+  claim every a in all {
+    every b in all { @agree(a, b) or @shows_both(result, a, b) }
+  }
+
+  // No answer is shown twice, and the first to settle leads.
+  claim every i in 0..result.size {
+    every j in 0..i { result[i] != result[j] }
+  }
+
+  claim result.first() == all.first()
 
   // A disagreement never passes for a single answer, and agreement never looks like a dispute.
   claim every a in all {

@@ -25,3 +25,9 @@ test "an answer in the middle doesn't hide two that disagree" {
 test "a case with no answers shows none" { expect shown_lifts([]).is_empty() }
 
 test "the largest values can be compared" { expect shown_lifts([9e9, -9e9]) == [9e9, -9e9] }
+
+test "the ends of a run of near answers are both shown, in any order" {
+  expect shown_lifts([0, 0.01, 0.02]) == [0, 0.02]
+  expect shown_lifts([0.02, 0.01, 0]) == [0.02, 0]
+  expect shown_lifts([0.01, 0.01, 0, 0.02]) == [0.01, 0, 0.02]
+}
