@@ -28,7 +28,15 @@ pub type Ledger {
     if run.attempt.seed is some(seed) { seed < id and @runs[seed].outcome is some(:settled(_)) }
   }
 
-  // The index has every settled run under its own case, and nothing else.
+  // `settled` has every settled run once, and nothing else.
+  claim every id, run in @runs {
+    if run.outcome is some(:settled(_)) { @settled.has(id) }
+  }
+  claim every id in @settled { id < @runs.size and @runs[id].outcome is some(:settled(_)) }
+  claim @settled.all_distinct(id => id)
+
+  // The index has every settled run once, under its own case, and nothing else.
+  claim every _, ids in @settled_by_point { ids.size > 0 and ids.all_distinct(id => id) }
   claim every id, run in @runs {
     if run.outcome is some(:settled(_)) {
       @settled_by_point.get(run.attempt.point) is some(ids) and ids.has(id)
@@ -48,6 +56,10 @@ pub type Ledger {
       @runs[id].attempt == run.attempt and (run.outcome is none or @runs[id].outcome == run.outcome)
     }
   }
+
+pub spec fn Run.has_settled_at(self, point: Point) -> Bool {
+  @attempt.point == point and @outcome is some(:settled(_))
+}
 
 pub fn Ledger.new() -> Ledger { Ledger {} }
 
@@ -87,10 +99,20 @@ pub fn Ledger.point(self, id: RunId) -> Point { @runs[id].attempt.point }
 // The most recent run of this case from this seed.
 pub fn Ledger.latest_run(self, attempt: Attempt) -> RunId? { @latest.get(attempt) }
 
-pub fn Ledger.is_solved(self, point: Point) -> Bool { @settled_by_point.has(point) }
+pub fn Ledger.is_solved(self, point: Point) -> Bool {
+  claim result == any run in @runs { run.has_settled_at(point) }
+
+  @settled_by_point.has(point)
+}
 
 // In the order that they settled.
-pub fn Ledger.settled_at(self, point: Point) -> List<RunId> { @settled_by_point.get(point) else [] }
+pub fn Ledger.settled_at(self, point: Point) -> List<RunId> {
+  claim every id, run in @runs { result.has(id) == run.has_settled_at(point) }
+  claim every id in result { id < @runs.size }
+  claim result.all_distinct(id => id)
+
+  @settled_by_point.get(point) else []
+}
 
 pub fn Ledger.answers_at(self, point: Point) -> List<Answer> {
   // These are all of the case's answers, each as its run gave it.

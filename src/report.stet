@@ -2,27 +2,35 @@
 import csv
 import unicode
 import ./answers { Answer, Tolerance }
-import ./grid { Grid, Number, Point, show }
-import ./ledger { Ledger, RunId }
+import ./grid { Grid, Point, show }
+import ./ledger { Ledger, Run, RunId }
 
 pub data Report { ledger: read Ledger, grid: read Grid, tolerance: Tolerance }
 
 // Each is saved as NAME.csv.
 pub type Sheet = lift | drag | runs | disagreements
 
+type Coefficient = lift | drag
 type Row = List<Text>
 
 pub fn Report.csv(self, sheet: Sheet) -> Text {
-  rows = match sheet {
-    :lift => @table_rows(answer => answer.lift)
-    :drag => @table_rows(answer => answer.drag)
+  claim result == @rows(sheet).flat_map(row => csv.format_row(row, row.size, ',') + "\n")
+
+  var writer = csv.Writer.for_programs(',', line_ending: :lf)
+  for row in @rows(sheet) { writer.write_row(row) }
+  writer.take_text()
+}
+
+fn Report.rows(self, sheet: Sheet) -> List<Row> {
+  claim if sheet is :lift { result == @table_rows(:lift) }
+  claim if sheet is :drag { result == @table_rows(:drag) }
+
+  match sheet {
+    :lift => @table_rows(:lift)
+    :drag => @table_rows(:drag)
     :runs => @run_rows(List.filled_by(@ledger.runs.size, id => id))
     :disagreements => @run_rows(@disputed().flat_map(point => @ledger.settled_at(point)))
   }
-
-  var writer = csv.Writer.for_programs(',', line_ending: :lf)
-  for row in rows { writer.write_row(row) }
-  writer.take_text()
 }
 
 pub fn Report.unsolved(self) -> List<Point> {
@@ -30,7 +38,46 @@ pub fn Report.unsolved(self) -> List<Point> {
 }
 
 fn Report.shown_at(self, point: Point) -> List<Answer> {
+  // Each is the answer of a settled run of this very case.
+  claim every shown in result {
+    any run in @ledger.runs { run.attempt.point == point and run.answer() == shown }
+  }
+
+  // Each of the case's answers is within the tolerance of one of them.
+  claim every run in @ledger.runs {
+    if run.attempt.point == point and run.answer() is some(answer) {
+      any shown in result { @tolerance.agree(shown, answer) }
+    }
+  }
+
+  // Both sides of each disagreement are there, and there's only one answer if there's none.
+  claim every one in @ledger.runs {
+    every other in @ledger.runs {
+      if @disagree_at(point, one, other) and one.answer() is some(a) and other.answer() is some(b) {
+        @tolerance.shows_both(result, a, b)
+      }
+    }
+  }
+
+  claim (result.size > 1) == @is_disputed(point)
+
   @tolerance.to_show(@ledger.answers_at(point))
+}
+
+// Whether both runs settled at this case, with lifts or drags that differ beyond the tolerance.
+spec fn Report.disagree_at(self, point: Point, one: Run, other: Run) -> Bool {
+  one.attempt.point == point
+    and other.attempt.point == point
+    and one.outcome is some(:settled(a))
+    and other.outcome is some(:settled(b))
+    and ((a.lift.units - b.lift.units).abs() > @tolerance.lift.units
+      or (a.drag.units - b.drag.units).abs() > @tolerance.drag.units)
+}
+
+spec fn Report.is_disputed(self, point: Point) -> Bool {
+  any one in @ledger.runs {
+    any other in @ledger.runs { @disagree_at(point, one, other) }
+  }
 }
 
 // These include halfway cases.
@@ -39,15 +86,43 @@ fn Report.disputed(self) -> List<Point> {
   solved.filter(point => @shown_at(point).size > 1).sorted_by(point => (point.speed, point.angle))
 }
 
-fn Report.table_rows(self, value: fn(Answer) -> Number) -> List<Row> {
+fn Report.cell(self, point: Point, coefficient: Coefficient) -> Text {
+  claim if coefficient is :lift {
+    result == @shown_at(point).map(answer => show(answer.lift)).join(" | ")
+  }
+
+  claim if coefficient is :drag {
+    result == @shown_at(point).map(answer => show(answer.drag)).join(" | ")
+  }
+
+  shown = @shown_at(point)
+  match coefficient {
+    :lift => shown.map(answer => show(answer.lift)).join(" | ")
+    :drag => shown.map(answer => show(answer.drag)).join(" | ")
+  }
+}
+
+fn Report.table_rows(self, coefficient: Coefficient) -> List<Row> {
+  spec speeds = @grid.speeds.values
+  spec angles = @grid.angles.values
+
+  // There's a column for each speed and a row for each angle, and each is headed by its value.
+  claim result.size == angles.size + 1 and every row in result { row.size == speeds.size + 1 }
+  claim every column, speed in speeds { result[0][column + 1] == show(speed) }
+  claim every row, angle in angles { result[row + 1][0] == show(angle) }
+
+  // Where they cross is the cell for that speed and that angle.
+  claim every row, angle in angles {
+    every column, speed in speeds {
+      result[row + 1][column + 1] == @cell(Point { speed, angle }, coefficient)
+    }
+  }
+
   var rows: List<Row> = [[`angle\speed`]]
   for speed in @grid.speeds.values { rows[0].push(show(speed)) }
   for angle in @grid.angles.values {
     var row: Row = [show(angle)]
-    for speed in @grid.speeds.values {
-      row.push(@shown_at(Point { speed, angle }).map(answer => show(value(answer))).join(" | "))
-    }
-
+    for speed in @grid.speeds.values { row.push(@cell(Point { speed, angle }, coefficient)) }
     rows.push(row)
   }
 
@@ -113,8 +188,8 @@ fn Report.runs_shown_at(self, point: Point) -> List<RunId> {
 }
 
 pub fn Report.summary(self) -> Text {
-  var text = "Lift\n{unicode.format_table(@table_rows(answer => answer.lift), [])}\n"
-  text.add("Drag\n{unicode.format_table(@table_rows(answer => answer.drag), [])}\n")
+  var text = "Lift\n{unicode.format_table(@table_rows(:lift), [])}\n"
+  text.add("Drag\n{unicode.format_table(@table_rows(:drag), [])}\n")
 
   disputed = @disputed()
   if not disputed.is_empty() {
