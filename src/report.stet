@@ -24,16 +24,30 @@ pub fn Report.csv(self, sheet: Sheet) -> Text {
 fn Report.rows(self, sheet: Sheet) -> List<Row> {
   claim if sheet is :lift { result == @table_rows(:lift) }
   claim if sheet is :drag { result == @table_rows(:drag) }
+  claim if sheet is :runs {
+    result.size == @ledger.runs.size + 1
+      and every id in 0..@ledger.runs.size { result[id + 1] == @run_row(id) }
+  }
+
+  claim if sheet is :disagreements { result == @run_rows(@disputed_runs()) }
 
   match sheet {
     :lift => @table_rows(:lift)
     :drag => @table_rows(:drag)
     :runs => @run_rows(List.filled_by(@ledger.runs.size, id => id))
-    :disagreements => @run_rows(@disputed().flat_map(point => @ledger.settled_at(point)))
+    :disagreements => @run_rows(@disputed_runs())
   }
 }
 
 pub fn Report.unsolved(self) -> List<Point> {
+  // These are the grid's cases at which no run has settled.
+  claim every point: Point {
+    result.has(point)
+      == (@grid.speeds.values.has(point.speed)
+        and @grid.angles.values.has(point.angle)
+        and not any run in @ledger.runs { run.has_settled_at(point) })
+  }
+
   @grid.points().filter(point => not @ledger.is_solved(point))
 }
 
@@ -80,10 +94,23 @@ spec fn Report.is_disputed(self, point: Point) -> Bool {
   }
 }
 
-// These include halfway cases.
 fn Report.disputed(self) -> List<Point> {
+  // Every disputed case is listed once, whether or not it's on the grid, and no other is.
+  claim every point: Point { result.has(point) == @is_disputed(point) }
+  claim result.all_distinct(point => point)
+
   solved = Set.of(@ledger.settled.map(id => @ledger.point(id))).keys()
   solved.filter(point => @shown_at(point).size > 1).sorted_by(point => (point.speed, point.angle))
+}
+
+fn Report.disputed_runs(self) -> List<RunId> {
+  // These are all the settled runs of the disputed cases, and no others.
+  claim every id in result { id < @ledger.runs.size }
+  claim every id, run in @ledger.runs {
+    result.has(id) == (run.outcome is some(:settled(_)) and @is_disputed(run.attempt.point))
+  }
+
+  @disputed().flat_map(point => @ledger.settled_at(point))
 }
 
 fn Report.cell(self, point: Point, coefficient: Coefficient) -> Text {
@@ -129,27 +156,55 @@ fn Report.table_rows(self, coefficient: Coefficient) -> List<Row> {
   rows
 }
 
+const run_headings: Row = [
+  "run", "speed", "angle", "on_grid", "approach", "outcome", "lift", "drag", "chain",
+]
+
 fn Report.run_rows(self, ids: [RunId]) -> List<Row> {
-  var rows: List<Row> = [
-    ["run", "speed", "angle", "on_grid", "approach", "outcome", "lift", "drag", "chain"],
-  ]
-  for id in ids {
-    point = @ledger.point(id)
-    answer = @ledger.runs[id].answer()
-    rows.push([
-      "{id}",
-      show(point.speed),
-      show(point.angle),
-      if @grid.has(point) { "yes" } else { "no" },
-      @approach(id),
-      @status(id),
-      answer.map(found => show(found.lift)) else "",
-      answer.map(found => show(found.drag)) else "",
-      @ledger.chain(id).map(link => "{link}").join(" > "),
-    ])
+  require every id in ids { id < @ledger.runs.size }
+  claim result.size == ids.size + 1 and result[0] == run_headings
+  claim every at, id in ids { result[at + 1] == @run_row(id) }
+
+  var rows: List<Row> = [run_headings]
+  for id in ids { rows.push(@run_row(id)) }
+  rows
+}
+
+// What a row has under this heading.
+spec fn under(row: Row, heading: Str) -> Text? {
+  row.get(try run_headings.find_where(each => each == heading))
+}
+
+fn Report.run_row(self, id: RunId) -> Row {
+  require id < @ledger.runs.size
+  spec run = @ledger.runs[id]
+
+  claim under(result, "run") == "{id}"
+  claim under(result, "speed") == show(run.attempt.point.speed)
+  claim under(result, "angle") == show(run.attempt.point.angle)
+  claim under(result, "chain") == @ledger.chain(id).map(link => "{link}").join(" > ")
+
+  // Only a settled run is called so, or has a lift and a drag.
+  claim (under(result, "outcome") == "settled") == (run.outcome is some(:settled(_)))
+  claim if run.outcome is some(:settled(answer)) {
+    under(result, "lift") == show(answer.lift) and under(result, "drag") == show(answer.drag)
+  } else {
+    under(result, "lift") == "" and under(result, "drag") == ""
   }
 
-  rows
+  point = @ledger.point(id)
+  answer = @ledger.runs[id].answer()
+  [
+    "{id}",
+    show(point.speed),
+    show(point.angle),
+    if @grid.has(point) { "yes" } else { "no" },
+    @approach(id),
+    @status(id),
+    answer.map(found => show(found.lift)) else "",
+    answer.map(found => show(found.drag)) else "",
+    @ledger.chain(id).map(link => "{link}").join(" > "),
+  ]
 }
 
 fn Report.status(self, id: RunId) -> Text {

@@ -69,3 +69,26 @@ test "the summary has the tables, the disagreements and what's unsolved" {
       """
   })
 }
+
+test "a halfway case is among the disagreements, and so is one that differs in drag alone" {
+  var ledger = Ledger()
+  low = add_run(edit ledger, at(1, 0), none, :settled(Answer { lift: 1, drag: 0.02 }))
+  rising = add_run(edit ledger, at(1, 1), low, lift_of(1.2))
+  high = add_run(edit ledger, at(1, 2), rising, lift_of(0.8))
+  falling = add_run(edit ledger, at(1, 1), high, lift_of(0.9))
+  _ = add_run(edit ledger, at(1, 0), falling, :settled(Answer { lift: 1, drag: 0.03 }))
+
+  grid = grid_of("1", "0,2")
+  report = Report { ledger, grid, tolerance: Tolerance { lift: 0.01, drag: 0.001 } }
+  expect report.csv(:lift) == "angle\\speed,1\n0,1 | 1\n2,0.8\n"
+  expect report.csv(:drag) == "angle\\speed,1\n0,0.02 | 0.03\n2,0.01\n"
+  expect report.csv(:disagreements) == """
+    run,speed,angle,on_grid,approach,outcome,lift,drag,chain
+    0,1,0,yes,from a cold start,settled,1,0.02,0
+    4,1,0,yes,down from angle 1,settled,1,0.03,0 > 1 > 2 > 3 > 4
+    1,1,1,no,up from angle 0,settled,1.2,0.01,0 > 1
+    3,1,1,no,down from angle 2,settled,0.9,0.01,0 > 1 > 2 > 3
+
+    """
+  expect report.summary().ends_with("with 2 disagreements.\n")
+}
