@@ -139,6 +139,11 @@ pub fn Ledger.chain(self, id: RunId) -> List<RunId> {
   claim @runs[result[0]].attempt.seed is none
   claim every i in 1..result.size { @runs[result[i]].attempt.seed == result[i - 1] }
 
+  // The chain behind an answer has only settled runs.
+  claim if @has_settled(id) {
+    every link in result { @has_settled(link) }
+  }
+
   var links: List<RunId> = [id], oldest = id
   while @runs[oldest].attempt.seed is some(seed) {
     invariant links.size > 0 and links[0] == id and links[links.size - 1] == oldest

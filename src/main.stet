@@ -33,10 +33,25 @@ fn run_sweep(sweep: Sweep) -> u8 {
 }
 
 fn publish(sweep: Sweep, ledger: Ledger) -> u8 {
-  report = Report { ledger, grid: sweep.plan.grid, tolerance: sweep.plan.tolerance }
-  for sheet in Sheet.all {
-    io.save("{sweep.study.top}/{sheet.name}.csv", report.csv(sheet))
+  spec results = Report { ledger, grid: sweep.plan.grid, tolerance: sweep.plan.tolerance }
+
+  // Each sheet is saved under its own name, and nothing else is saved.
+  claim if succeeds {
+    every sheet in Sheet.all {
+      any io.save(path, contents) returned _ {
+        path == sweep.study.sheet(sheet.name) and contents == results.csv(sheet)
+      }
+    }
   }
+
+  claim io.save.calls.size <= Sheet.all.size
+  claim if succeeds { io.printed() == results.summary() }
+  claim if succeeds {
+    result == if results.unsolved().is_empty() { 0 } else { exit_unsolved }
+  }
+
+  report = Report { ledger, grid: sweep.plan.grid, tolerance: sweep.plan.tolerance }
+  for sheet in Sheet.all { io.save(sweep.study.sheet(sheet.name), report.csv(sheet)) }
 
   io.write_stdout(report.summary())
   if report.unsolved().is_empty() { 0 } else { exit_unsolved }

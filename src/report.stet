@@ -224,6 +224,8 @@ fn Report.approach(self, id: RunId) -> Text {
 
 // Lines up settled runs for a person to read.
 fn Report.listing(self, ids: [RunId]) -> Text {
+  proved require every id in ids { @ledger.has_settled(id) }
+
   var rows: List<Row> = [["run", "speed", "angle", "lift", "drag", "approach"]]
   for id in ids {
     Point { speed, angle } = @ledger.point(id)
@@ -236,6 +238,13 @@ fn Report.listing(self, ids: [RunId]) -> Text {
 
 // The first run to give each of the answers that a case's cell shows.
 fn Report.runs_shown_at(self, point: Point) -> List<RunId> {
+  claim result.size == @shown_at(point).size
+  claim every at, id in result {
+    id < @ledger.runs.size
+      and @ledger.point(id) == point
+      and @ledger.runs[id].answer() == @shown_at(point)[at]
+  }
+
   ids = @ledger.settled_at(point)
   @shown_at(point).map(answer => {
     ids.first_where(id => @ledger.runs[id].answer() == answer) else panic("a run gave this answer")
@@ -243,6 +252,19 @@ fn Report.runs_shown_at(self, point: Point) -> List<RunId> {
 }
 
 pub fn Report.summary(self) -> Text {
+  claim result.starts_with(
+    "Lift\n{unicode.format_table(@table_rows(:lift), [])}\nDrag\n{unicode.format_table(@table_rows(:drag), [])}\n"
+  )
+  claim if not @disputed().is_empty() {
+    result.contains(
+      "Disagreements\n{@listing(@disputed().flat_map(point => @runs_shown_at(point)))}\n"
+    )
+  }
+
+  claim if not @unsolved().is_empty() {
+    result.contains("Unsolved (speed,angle): {@unsolved().map(point => "{point}").join(" ")}\n")
+  }
+
   var text = "Lift\n{unicode.format_table(@table_rows(:lift), [])}\n"
   text.add("Drag\n{unicode.format_table(@table_rows(:drag), [])}\n")
 

@@ -5,6 +5,7 @@ import ./ledger { RunId }
 pub data Study { top: Path }
 
 pub fn Study.journal(self) -> Path { "{@top}/journal.jsonl" }
+pub fn Study.sheet(self, name: Str) -> Path { "{@top}/{name}.csv" }
 pub fn Study.logs(self) -> Path { "{@top}/logs" }
 
 // This one belongs to the solver, which leaves its solution there.
