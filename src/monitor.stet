@@ -31,44 +31,101 @@ pub type Monitor {
   lift: Number? = none,
   drag: Number? = none,
   pub readonly hopeless: Failure? = none,
+  // Every line of the solver's output so far.
+  pub readonly lines: ProofOnly<List<List<u8>>> = proof_only([]),
 }
+  // Unless the run is hopeless, these are what the solver printed.
+  claim if @hopeless is none {
+    identical(@latest, last_residual(@lines))
+      and @lift == final_value(@lines, "lift", @criteria.target)
+      and @drag == final_value(@lines, "drag", @criteria.target)
+  }
+
+  // A residual that's NaN, infinite, negative or unreadable is hopeless, even in the warm-up.
+  claim every line in @lines {
+    if has_bad_residual(line) { @hopeless is not none }
+  }
+
   // The verdict stands whatever comes later, so it doesn't depend on how soon the run is stopped.
   claim every method {
     if old @hopeless is not none { @hopeless == old @hopeless }
   }
 
-pub fn Monitor.new(criteria: Criteria) -> Monitor { Monitor { criteria } }
+  claim every method { identical(@criteria, old @criteria) }
+
+// The VALUE of a line that's just `NAME VALUE`.
+spec fn value_in(line: [u8], name: Str) -> [u8]? {
+  claim if result is some(value) { value.size <= Size.max_items() }
+
+  if line.size > Size.max_items() { return none }  // No real line is that long.
+  words = line.word_list()
+  if words.size == 2 and words[0] == name { words[1] } else { none }
+}
+
+spec fn residual_in(line: [u8]) -> F64? { (try value_in(line, "residual")).to_float() }
+
+spec fn has_bad_residual(line: [u8]) -> Bool {
+  value_in(line, "residual") is not none
+    and not (residual_in(line) is some(residual) and residual >= 0.0)
+}
+
+spec fn last_residual(lines: [List<u8>]) -> F64? {
+  last = try lines.last()
+  residual_in(last) else last_residual(lines[..lines.size - 1])
+}
+
+// The last lift or drag that was printed, unless an unconverged residual follows it.
+spec fn final_value(lines: [List<u8>], name: Str, target: F64) -> Number? {
+  last = try lines.last()
+  if value_in(last, name) is some(value) { return read_coefficient(value) }
+  if residual_in(last) is some(residual) and residual > target { return none }
+  final_value(lines[..lines.size - 1], name, target)
+}
+
+pub fn Monitor.new(criteria: Criteria) -> Monitor {
+  claim result.lines.is_empty() and result.hopeless is none and identical(result.criteria, criteria)
+
+  Monitor { criteria }
+}
 
 // Takes in one line of the solver's output.
 pub fn Monitor.read(edit self, line: [u8]) {
+  claim @lines == old @lines + [line]
+
+  @lines = proof_only(@lines + [line])
   if @hopeless is not none { return }
-  text = line.utf8_lossy()
-  match text.words().list() {
-    ["residual", value] => @hopeless = @read_residual(value)
+  match line.words().list() {
+    ["residual", value] => {
+      residual = read_residual(value) catch failure {
+        @hopeless = failure
+        return
+      }
+
+      @steps += 1
+      @latest = residual
+
+      // Values from before the flow converged aren't the answer.
+      if residual > @criteria.target { (@lift, @drag) = (none, none) }
+      if @steps > @criteria.warm_up { @hopeless = @judge(residual) }
+    }
     ["lift", value] => @lift = read_coefficient(value)
     ["drag", value] => @drag = read_coefficient(value)
     else => {}
   }
 }
 
-fn read_coefficient(text: Str) -> Number? {
-  Number.read(text) else Number.from_float(try text.to_float(), :half_even)
-}
-
-// Returns why the run is now hopeless, if it is.
-fn Monitor.read_residual(edit self, text: Str) -> Failure? {
-  if text.bytes.to_inf_or_nan() is not none { return :diverged }
-  residual = text.to_float() else return :bad_residual
+fn read_residual(word: [u8]) -> F64 {
+  if word.to_inf_or_nan() is not none { fail Failure.diverged }
+  residual = word.to_float() else fail Failure.bad_residual
 
   // Some solvers print the logarithm, which would pass for convergence.
-  if residual < 0.0 { return :bad_residual }
+  if residual < 0.0 { fail Failure.bad_residual }
+  residual
+}
 
-  @steps += 1
-  @latest = residual
-
-  // Values from before the flow converged aren't the answer.
-  if residual > @criteria.target { (@lift, @drag) = (none, none) }
-  if @steps <= @criteria.warm_up { none } else { @judge(residual) }
+fn read_coefficient(word: [u8]) -> Number? {
+  text = try word.utf8()
+  Number.read(text) else Number.from_float(try text.to_float(), :half_even)
 }
 
 fn Monitor.judge(edit self, residual: F64) -> Failure? {
@@ -83,13 +140,16 @@ fn Monitor.judge(edit self, residual: F64) -> Failure? {
 
 // Judges a run that has ended, and whose output has all been read.
 pub fn Monitor.outcome(self, ending: Ending) -> Outcome {
+  spec final_lift = final_value(@lines, "lift", @criteria.target)
+  spec final_drag = final_value(@lines, "drag", @criteria.target)
+
   claim (result is :settled(_))
     == (ending is :clean
       and @hopeless is none
-      and (@latest is some(residual) and residual <= @criteria.target)
-      and @lift is not none
-      and @drag is not none)
-  claim if result is :settled(answer) { @lift == answer.lift and @drag == answer.drag }
+      and (last_residual(@lines) is some(residual) and residual <= @criteria.target)
+      and final_lift is not none
+      and final_drag is not none)
+  claim if result is :settled(answer) { final_lift == answer.lift and final_drag == answer.drag }
 
   if @hopeless is some(failure) { return :failed(failure) }
   match ending {

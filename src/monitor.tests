@@ -77,3 +77,47 @@ test "no output can crash the monitor" (lines: List<(Bool, List<u8>)>) {
 
   expect monitor.outcome(:clean) is :failed(_)  // It has no drag.
 }
+
+// The residuals are powers of two, so that each is exact, and any fall is more than 1%.
+type Power = Int where -6 <= it <= 4
+type Few = Int where 0 <= it <= 4
+
+// The rules for a hopeless history, which look at the whole of it afresh at each step.
+fn plain_verdict(residuals: [F64], rules: Criteria) -> Failure? {
+  judged = residuals[min(rules.warm_up, residuals.size)..]
+  for step, residual in judged {
+    if judged[..step].any(earlier => residual > max(earlier, rules.target) * rules.blow_up) {
+      return :diverged
+    }
+
+    progress = List.filled_by(step + 1, at => at).filter(at => {
+      judged[at] <= rules.target or judged[..at].all(earlier => judged[at] < earlier)
+    })
+
+    if progress.all(at => step - at >= rules.patience) { return :stalled }
+  }
+
+  none
+}
+
+test "a history is hopeless just when the plain rules say so" (
+  powers: List<Power>,
+  patience: Few,
+  warm_up: Few,
+) {
+  rules = Criteria { target: 0.03125, blow_up: 16.0, patience: patience + 1, warm_up }
+  residuals = powers.map(power => F64(2).powi(power))
+  var monitor = Monitor(rules)
+  for residual in residuals { monitor.read("residual {residual}") }
+  expect monitor.hopeless == plain_verdict(residuals, rules)
+}
+
+test "a line is read whatever space is around its words, and whatever bytes are in others" {
+  var monitor = Monitor(criteria)
+  for line in [" residual\t0 ", "lift   0.5\r", "\tdrag 0.01"] { monitor.read(line) }
+  monitor.read(concat(["residual at 20", [u8(0xb0)], " is next"]))
+  expect monitor.outcome(:clean) == settled
+
+  monitor.read(concat(["lift 0.5", [u8(0xb0)]]))
+  expect monitor.outcome(:clean) == :failed(:no_answer)
+}
