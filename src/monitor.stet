@@ -22,7 +22,7 @@ const progress_ratio = 0.99
 pub type Ending = clean | failed(Failure) | interrupted
 
 pub type Monitor {
-  criteria: Criteria,
+  pub readonly criteria: Criteria,
   steps: Int = 0,
   latest: F64? = none,
   lowest: F64 = F64.infinity(),

@@ -30,6 +30,42 @@ pub fn Solver.run(self, study: Study, id: RunId, attempt: Attempt) -> Outcome {
     exec.wait_for_end returned :exited(_) | :killed(_)
   }
 
+  // A run has settled only if its solver exited with 0, wasn't stopped and left nothing running.
+  claim if succeeds and result is :settled(_) {
+    exec.wait_for_end returned :exited(0)
+      and Solver.watch returned none
+      and exec.wait_and_kill_leftovers returned none | some(false)
+  }
+
+  // The outcome is the monitor's, and a run is only judged clean once its output has all been read.
+  claim if succeeds { last Monitor.outcome returned outcome and outcome == result }
+  claim before Monitor.outcome(monitor, _) { identical(monitor.criteria, @criteria) }
+  claim before Monitor.outcome(monitor, ending) {
+    if ending is :clean {
+      after exec.wait_for_end returned _ {
+        any Output.read_to_end(output, how) returned _ {
+          how is :clean and identical(output.monitor, monitor)
+        }
+      }
+    }
+  }
+
+  // A solution is on the disk before it's fit to seed others.
+  claim if succeeds and result is :settled(_) { io.sync_tree(study.run_folder(id)) returned _ }
+
+  // The solver is given this case, this run's folder and the folder of this attempt's seed.
+  claim before exec.start(command, _) {
+    last Solver.command returned made and identical(made, command)
+  }
+
+  claim before Solver.command(_, words) {
+    words.size == (if attempt.seed is none { 3 } else { 4 })
+      and words[0] == show(attempt.point.speed)
+      and words[1] == show(attempt.point.angle)
+      and is_real_path(words[2], study.run_folder(id))
+      and (if attempt.seed is some(seed) { is_real_path(words[3], study.run_folder(seed)) })
+  }
+
   // Only `watch` responds to a cancel, so that no other step is left half done.
   var output = tasks.uncanceled(forever, () => @prepare(study, id))
   child = tasks.uncanceled(forever, () => @start(study, id, attempt))
@@ -43,11 +79,13 @@ pub fn Solver.run(self, study: Study, id: RunId, attempt: Attempt) -> Outcome {
     wait_for_license(study, id)
     if stopped is none { output.read_to_end(ending) }
     outcome = output.monitor.outcome(stopped else ending)
-
-    // A solution has to be on the disk before it's recorded as fit to seed others.
     if outcome is :settled(_) { io.sync_tree(study.run_folder(id)) }
     outcome
   })
+}
+
+spec fn is_real_path(word: Text, path: Path) -> Bool {
+  any io.real_path(asked) returned found { asked == path and found == word }
 }
 
 fn Solver.prepare(self, study: Study, id: RunId) -> Output {
@@ -55,6 +93,10 @@ fn Solver.prepare(self, study: Study, id: RunId) -> Output {
   io.make_folders(study.logs(), durable: false)
   file = io.open_to_write(study.output_log(id), durable: false)
   Output { file, monitor: Monitor(@criteria) }
+}
+
+fn Solver.command(self, words: [Text]) -> exec.Command {
+  exec.any_program(@program.setting(), words)
 }
 
 fn Solver.start(self, study: Study, id: RunId, attempt: Attempt) -> exec.Child {
@@ -83,7 +125,7 @@ fn Solver.start(self, study: Study, id: RunId, attempt: Attempt) -> exec.Child {
     group: :tree(@grace),
   }
 
-  match exec.start(exec.any_program(@program.setting(), words), options) {
+  match exec.start(@command(words), options) {
     :started(child) => child
     :not_runnable => fail error.other("can't run {@program.text()}: it isn't a program")
     :failed(reason) => fail error.other("can't run {@program.text()}: {reason}")

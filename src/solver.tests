@@ -3,12 +3,14 @@ import server/scenarios { read_file, run_command }
 
 with scenarios
 
+const criteria = Criteria { target: 1e-6, blow_up: 1000.0, patience: 3, warm_up: 0 }
+
 data Options is cli.Cli { solver: cli.Setting, cancel_after: Duration = 24h }
 
-// Runs one case, and prints what came of it and how many seconds that took.
+// Runs one case, and prints what came of it and how many seconds that took. The whole outcome goes
+// to standard error.
 fn run_one() -> u8 {
   options = cli.read<Options>("test") catch e { return cli.report(e) }
-  criteria = Criteria { target: 1e-6, blow_up: 1000.0, patience: 3, warm_up: 0 }
   solver = Solver { program: options.solver, criteria, time_limit: 1m, grace: 20s }
   attempt = Attempt { point: grid.Point { speed: 0.5, angle: -2 }, seed: none }
   started = Clock.monotonic()
@@ -20,6 +22,7 @@ fn run_one() -> u8 {
     return 1
   }
 
+  io.print_error("{outcome}")
   Console.print("{outcome.describe()} after {(Clock.monotonic() - started).seconds()}s")
   0
 }
@@ -71,4 +74,43 @@ test "an interrupted run still gets its time to exit" {
 
 test "a solver that can't start isn't a failed case" {
   expect_run(Script { runnable: false }, "can't run cfd: it isn't a program")
+}
+
+type Line = converged | unconverged | lift(u8) | drag(u8) | chatter
+type Lines = List<Line> where it.size <= 6
+type Cuts = List<u8> where it.size <= 4
+
+fn Line.text(self) -> Text {
+  match self {
+    :converged => "residual 1e-7"
+    :unconverged => "residual 1e-5"
+    :lift(value) => "lift {value}"
+    :drag(value) => "drag {value}"
+    :chatter => "x".repeat(70_000)
+  }
+}
+
+test "the monitor gets every line, however the output is cut into pieces" (
+  lines: Lines,
+  cuts: Cuts,
+  has_carriage_returns: Bool,
+) {
+  // Most such runs settle, and the lines that follow these three change their answer.
+  all = [Line.converged, :lift(1), :drag(1)] + lines
+  var monitor = Monitor(criteria)
+  for line in all { monitor.read(line.text()) }
+
+  var rest = all.map(line => line.text()).join(if has_carriage_returns { "\r\n" } else { "\n" })
+  var steps = List<ScriptStep>()
+  for cut in cuts {
+    size = min(cut % 32, rest.size)
+    steps += [:stdout(rest[..size]), :sleep(150ms)]
+    rest = rest[size..]
+  }
+
+  steps.push(:stdout(rest))
+  scenarios.run(run_one, autostart: false, () => {
+    Exec.register("cfd", Script { steps })
+    expect run_command("--solver cfd").stderr == "{monitor.outcome(:clean)}\n"
+  })
 }
