@@ -7,7 +7,7 @@ import system
 import tasks
 import ./answers { Tolerance }
 import ./grid { Grid }
-import ./ledger { Attempt, Ledger, RunId }
+import ./ledger { Attempt, Ledger, Run, RunId }
 import ./outcomes { Outcome }
 
 // What a sweep was asked for.
@@ -110,6 +110,10 @@ pub fn Journal.begin_sweep(edit self, setup: Setup) {
 
 pub fn Journal.start(edit self, attempt: Attempt) -> RunId {
   proved require @contents.ledger.may_start(attempt)
+  claim if succeeds {
+    result == old @contents.ledger.runs.size
+      and @contents.ledger.runs == old @contents.ledger.runs + [Run { attempt }]
+  }
 
   run = @contents.ledger.runs.size
   @record(:started(Started { run, attempt }))
@@ -117,5 +121,12 @@ pub fn Journal.start(edit self, attempt: Attempt) -> RunId {
 }
 
 pub fn Journal.end(edit self, run: RunId, outcome: Outcome) {
+  spec runs = old @contents.ledger.runs
+  claim if succeeds {
+    run < runs.size
+      and runs[run].outcome is none
+      and @contents.ledger.runs == runs.with_item_at(run, Run { ..runs[run], outcome })
+  }
+
   @record(:ended(Ended { run, outcome }))
 }

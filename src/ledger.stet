@@ -83,9 +83,12 @@ pub fn Ledger.start(edit self, attempt: Attempt) -> RunId {
 
 pub fn Ledger.is_running(self, id: RunId) -> Bool { id < @runs.size and @runs[id].outcome is none }
 
+pub spec fn Ledger.running_count(self) -> Int { @runs.count(run => run.outcome is none) }
+
 pub fn Ledger.end(edit self, id: RunId, outcome: Outcome) {
   proved require @is_running(id)
   claim @runs[id].outcome == outcome
+  claim @runs == (old @runs).with_item_at(id, Run { ..old @runs[id], outcome })
 
   @runs[id].outcome = outcome
   if outcome is :settled(_) {

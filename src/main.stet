@@ -24,6 +24,18 @@ type Action =
 
 Action is cli.Cli
 
+// Solvers are only run by one sweep, which is the one that the command line asks for.
+claim never uses programs except [Sweep.run]
+
+claim before Sweep.run(running, _) {
+  Sweep.run never called
+    and any RunOptions.sweep(options, _) returned made {
+      identical(made, running) and any cli.read<Action>(_, _, _, _, _) returned action {
+        action is :run(_, given) and identical(given, options)
+      }
+    }
+}
+
 fn run_sweep(sweep: Sweep) -> u8 {
   var opened = sweep.open_journal()
   fault = sweep.run(edit opened)

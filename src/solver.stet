@@ -30,6 +30,13 @@ pub fn Solver.run(self, study: Study, id: RunId, attempt: Attempt) -> Outcome {
     exec.wait_for_end returned :exited(_) | :killed(_)
   }
 
+  // It starts one solver at most, and has no outcome until all that solver's processes are gone.
+  claim exec.start.calls.size <= 1
+  claim if succeeds {
+    exec.start returned :started(_)
+      and after exec.start returned _ { wait_for_license(study, id) returned _ }
+  }
+
   // A run has settled only if its solver exited with 0, wasn't stopped and left nothing running.
   claim if succeeds and result is :settled(_) {
     exec.wait_for_end returned :exited(0)
@@ -175,6 +182,8 @@ fn Solver.finish(self, child: exec.Child) -> Ending {
 
 // Waits until none of this run's processes is left, including any that couldn't be killed.
 pub fn wait_for_license(study: Study, id: RunId) {
+  claim if succeeds { io.lock(study.license_lock(id)) returned _ }
+
   _lock = io.lock(study.license_lock(id))
   io.remove(study.license_lock(id), durable: false)
 }

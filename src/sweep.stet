@@ -1,6 +1,7 @@
 // Keeps every license at work until the plan is done. Each license is a task that runs one solver
 // at a time, and one more task owns the ledger and hands out the work.
 import error
+import exec
 import io
 import queue { Queue, Request, Response }
 import system
@@ -24,6 +25,12 @@ type Reply = ended(RunId, Outcome) | fault(Text)
 
 // Opens the study's journal, and clears up after any sweep that was cut short.
 pub fn Sweep.open_journal(self) -> Journal {
+  // No run of an earlier sweep is left going, and each was waited for before it was written off.
+  claim if succeeds { result.contents.ledger.running_count() == 0 }
+  claim before Journal.end(_, id, outcome) {
+    outcome is :interrupted and solver.wait_for_license(@study, id) returned _
+  }
+
   io.make_folders(@study.logs())
   var opened = Journal.open(@study.journal())
 
@@ -41,6 +48,8 @@ pub fn Sweep.open_journal(self) -> Journal {
   })
 
   for id in 0..opened.contents.ledger.runs.size {
+    invariant every earlier in 0..id { not opened.contents.ledger.is_running(earlier) }
+
     if not opened.contents.ledger.is_running(id) { continue }
     solver.wait_for_license(@study, id)
     opened.end(id, :interrupted)
@@ -52,6 +61,13 @@ pub fn Sweep.open_journal(self) -> Journal {
 // Returns the fault that ended it early, if one did. If it's canceled, or can't write to the
 // journal, it stops the solvers and waits for them to exit.
 pub fn Sweep.run(self, edit journal: Journal) -> Text? {
+  proved require journal.contents.ledger.running_count() == 0
+
+  // There's one set of licenses, and no solver runs outside it.
+  claim Sweep.use_licenses.calls.size <= 1
+  claim before Sweep.use_licenses(sweep, _, _) { sweep.licenses == @licenses }
+  claim never uses programs except [Sweep.use_licenses]
+
   Queue<Job>.new(@licenses).with_handle(jobs => Queue<Reply>.new(@licenses).with_handle(replies => {
     (fault, _) = tasks.all(
       () => {
@@ -60,7 +76,7 @@ pub fn Sweep.run(self, edit journal: Journal) -> Text? {
         first_fault
       },
       () => {
-        tasks.each_index(@licenses, _ => @use_license(jobs, replies))
+        @use_licenses(jobs, replies)
         queue.close(replies)
       },
     )
@@ -68,11 +84,30 @@ pub fn Sweep.run(self, edit journal: Journal) -> Text? {
   }))
 }
 
+fn Sweep.use_licenses(
+  self,
+  jobs: concurrent fn(take Request<Job>) -> Response<Job>,
+  replies: concurrent fn(take Request<Reply>) -> Response<Reply>,
+) {
+  // There's at most one task for each license, and only those tasks run solvers.
+  claim Sweep.use_license.calls.size <= @licenses
+  claim never uses programs except [Sweep.use_license]
+
+  tasks.each_index(@licenses, _ => @use_license(jobs, replies))
+}
+
 fn Sweep.use_license(
   self,
   jobs: fn(take Request<Job>) -> Response<Job>,
   replies: fn(take Request<Reply>) -> Response<Reply>,
 ) {
+  // It doesn't start a solver until each that it started before has been seen to exit.
+  claim before exec.start(_, _) {
+    after exec.start(_, _) returned :started(_) {
+      exec.wait_for_end returned :exited(_) | :killed(_)
+    }
+  }
+
   while queue.pop(jobs) is :ok(job) and not tasks.is_canceled() {
     reply = Reply.ended(job.id, @solver.run(@study, job.id, job.attempt)) catch e {
       Reply.fault("run {job.id}: {e}")
@@ -89,10 +124,19 @@ fn Sweep.coordinate(
   jobs: fn(take Request<Job>) -> Response<Job>,
   replies: fn(take Request<Reply>) -> Response<Reply>,
 ) -> Text? {
+  proved require journal.contents.ledger.running_count() == 0
+
+  // Each run with no outcome holds a license, even if it ended in a fault.
+  claim before Journal.start(current, _) { current.contents.ledger.running_count() < @licenses }
+
   retries = Retries { earlier_runs: journal.contents.ledger.runs.size, any_failure: @retries_all }
   var planner = Planner(@plan, retries), in_use = 0, fault: Text? = none
   loop {
+    invariant if fault is none { in_use == journal.contents.ledger.running_count() }
+
     while in_use < @licenses and fault is none and not tasks.is_canceled() {
+      invariant if fault is none { in_use == journal.contents.ledger.running_count() }
+
       attempt = planner.next(journal.contents.ledger) else break
       job = Job { id: journal.start(attempt), attempt }
       if not queue.try_put(jobs, job) { panic("there's room for a job for each license") }
