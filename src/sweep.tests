@@ -1,0 +1,165 @@
+// Whole sweeps, whose grids, solver and interruptions are all drawn.
+import csv
+import server/scenarios { HostProcess, power_loss, read_file, start_command, wait }
+import ./drawn_solver { Behaviors, Levels, Seen, Testimony, Witness }
+import ./main as command
+import ./planner { Check }
+
+with scenarios, Witness = Testimony {}
+
+type Few = Int where 1 <= it <= 3
+data Settings { speeds: Few, angles: Few, licenses: Few, check: Check, halves: Bool, retries: Bool }
+
+type Stop = signal | kill | power_cut
+type Tenths = Int where 0 <= it <= 80
+data Interrupted { settings: Settings, stop: Stop, after: Tenths }
+type Interruptions = List<Interrupted> where it.size <= 2
+
+fn Settings.speed_list(self) -> List<Text> { List.filled_by(@speeds, index => "{index + 1}") }
+fn Settings.angle_list(self) -> List<Text> { List.filled_by(@angles, index => "{2 * index - 2}") }
+
+fn Settings.start(self) -> HostProcess {
+  Witness.begin_sweep(@licenses)
+  start_command(
+    [
+      "run wing --solver cfd --warm-up 0 --patience 3 --time-limit 4s",
+      "--speeds {@speed_list().join(",")} --angles {@angle_list().join(",")}",
+      "--licenses {@licenses} --check {@check.name} --halvings {Int(@halves)}",
+      if @retries { "--retry" } else { "" },
+    ].join(" ")
+  )
+}
+
+// Returns what the sweep logged.
+fn Interrupted.carry_out(self) -> Text {
+  process = @settings.start()
+  wait(100ms * @after)
+  if process.exit_code() is none {
+    match @stop {
+      :signal => process.signal(:int)
+      :kill => process.signal(:kill)
+      :power_cut => power_loss()
+    }
+  }
+
+  expect process.wait_for_exit(1m) is not none
+  if @stop is :signal { expect Witness.in_use() == 0 } else { Witness.killed_all() }
+  process.stderr()
+}
+
+// The rows below the headings.
+fn sheet(name: Str) -> List<List<Text>> {
+  text = read_file("wing/{name}.csv") else panic("{name}.csv is missing")
+  csv.rows(text, ',')[1..].map(row => row)
+}
+
+data Solved { id: Int, speed: Text, angle: Text, levels: Levels }
+
+// Each run that's listed as settled really did, with that case, that answer and that chain.
+fn checked_results() -> List<Solved> {
+  seen = Witness.runs()
+  var results = List<Solved>()
+  for id, row in sheet("runs") {
+    [run, speed, angle, _, _, outcome, lift, drag, chain] = row else panic("a run has nine cells")
+    expect run == "{id}" and outcome != "hasn't finished"
+    if seen.get(id) is some(real) {
+      expect (speed, angle, chain) == (real.speed, real.angle, real.chain)
+    }
+
+    answer = seen.get(id)?.answer
+    if outcome == "settled" {
+      levels = answer else panic("run {id} didn't really settle")
+      expect lift == levels.lift_text() and drag == levels.drag_text()
+      results.push(Solved { id, speed, angle, levels })
+    } else {
+      expect lift == "" and drag == "" and (answer is none or outcome == "was interrupted")
+    }
+  }
+
+  results
+}
+
+fn disagree(a: Levels, b: Levels) -> Bool {
+  (a.lift - b.lift).abs() > 1 or (a.drag - b.drag).abs() > 1
+}
+
+fn answers_at(results: [Solved], speed: Str, angle: Str) -> List<Levels> {
+  results.filter(each => each.speed == speed and each.angle == angle).map(each => each.levels)
+}
+
+fn is_disputed(answers: [Levels]) -> Bool { answers.any(a => answers.any(b => disagree(a, b))) }
+
+fn expect_cell(lift_cell: Str, drag_cell: Str, answers: [Levels]) {
+  if answers.is_empty() {
+    expect lift_cell == "" and drag_cell == ""
+    return
+  }
+
+  lifts = lift_cell.split_text(" | ").list()
+  drags = drag_cell.split_text(" | ").list()
+  expect lifts.size == drags.size
+  shown = List.filled_by(lifts.size, index => {
+    answers.first_where(
+      each => each.lift_text() == lifts[index] and each.drag_text() == drags[index]
+    ) else panic("no run of this case gave that answer")
+  })
+
+  expect answers.all(answer => shown.any(each => not disagree(each, answer)))
+  expect if is_disputed(answers) { is_disputed(shown) } else { shown.size == 1 }
+}
+
+// Returns whether every case has an answer.
+fn check_tables(settings: Settings, results: [Solved], summary: Str) -> Bool {
+  (lifts, drags) = (sheet("lift"), sheet("drag"))
+  var unsolved = List<Text>()
+  for column, speed in settings.speed_list() {
+    for row, angle in settings.angle_list() {
+      answers = answers_at(results, speed, angle)
+      expect_cell(lifts[row][column + 1], drags[row][column + 1], answers)
+      if not answers.is_empty() { continue }
+
+      // A case isn't given up before it has had a cold start.
+      unsolved.push("{speed},{angle}")
+      expect Witness.runs()
+        .any((id, run) => run.speed == speed and run.angle == angle and run.chain == "{id}")
+    }
+  }
+
+  expect unsolved.is_empty() != summary.contains("Unsolved (speed,angle): {unsolved.join(" ")}\n")
+  unsolved.is_empty()
+}
+
+test "a sweep tells the truth, whatever its grid, its solver and its interruptions" (
+  behaviors: Behaviors,
+  interruptions: Interruptions,
+  settings: Settings,
+) {
+  scenarios.run(
+    command.main,
+    autostart: false,
+    other_programs: _ => drawn_solver.run(behaviors),
+    () => {
+      var log = ""
+      for interrupted in interruptions { log.add(interrupted.carry_out()) }
+
+      process = settings.start()
+      exit_code = process.wait_for_exit(1h)
+      expect Witness.in_use() == 0
+
+      results = checked_results()
+      is_complete = check_tables(settings, results, process.stdout())
+      expect exit_code == if is_complete { 0 } else { 3 }
+
+      disputed = results.filter(each => is_disputed(answers_at(results, each.speed, each.angle)))
+      expect sheet("disagreements").map(row => row[0]).sorted()
+        == disputed.map(each => "{each.id}").sorted()
+
+      // No result that was announced has been lost.
+      for line in log.lines() {
+        if line.words().list() is ["run", id, ..] and line.ends_with(" settled") {
+          expect results.any(each => "{each.id}" == id)
+        }
+      }
+    },
+  )
+}
