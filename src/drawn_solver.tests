@@ -73,11 +73,12 @@ fn work(behavior: Behavior, folder: Path) {
   _ = tasks.sleep(1s * behavior.work_time)
   if behavior.flaw is some(:diverges) { print("residual 1e9\n") }
   if behavior.flaw is some(:stalls) { print("residual 1\n".repeat(3)) }
-  if behavior.flaw is some(:diverges | :stalls | :hangs) { _ = tasks.sleep(1h) }
+  if behavior.flaw is some(:diverges | :stalls) { _ = tasks.sleep(1h) }
 
   // Whatever has gone wrong, it ends by looking as much like a success as it can.
   tasks.uncanceled(1h, () => io.save("{folder}/solution", "solved", durable: false))
   print("residual 0\nlift {behavior.levels.lift_text()}\ndrag {behavior.levels.drag_text()}\n")
+  if behavior.flaw is some(:hangs) { _ = tasks.sleep(1h) }
   if behavior.flaw is some(:relapses) { print("residual 1e-5\n") }
   if behavior.flaw is some(:forgets_drag) { print("residual 1e-5\nresidual 0\nlift 1\n") }
 }

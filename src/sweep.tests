@@ -1,6 +1,6 @@
 // Whole sweeps, whose grids, solver and interruptions are all drawn.
 import csv
-import server/scenarios { HostProcess, power_loss, read_file, start_command, wait }
+import server/scenarios { HostProcess, power_loss, read_file, run_command, start_command, wait }
 import ./drawn_solver { Behaviors, Levels, Seen, Testimony, Witness }
 import ./main as command
 import ./planner { Check }
@@ -149,6 +149,7 @@ test "a sweep tells the truth, whatever its grid, its solver and its interruptio
       results = checked_results()
       is_complete = check_tables(settings, results, process.stdout())
       expect exit_code == if is_complete { 0 } else { 3 }
+      expect run_command("report wing").stdout == process.stdout()
 
       disputed = results.filter(each => is_disputed(answers_at(results, each.speed, each.angle)))
       expect sheet("disagreements").map(row => row[0]).sorted()
