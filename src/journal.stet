@@ -87,6 +87,10 @@ pub fn Journal.open(path: Path) -> Journal {
 fn Journal.record(edit self, event: Event) {
   // The caller only goes on once the event is on the disk.
   claim if succeeds { io.Appender.sync returned _ }
+  claim if succeeds {
+    any io.Appender.add(_, line) returned _ { line == "{json.encode(event)}\n" }
+      and after io.Appender.add returned _ { io.Appender.sync returned _ }
+  }
 
   if not @contents.apply(event) { panic("a sweep's own events are in order") }
   tasks.uncanceled(forever, () => {
@@ -115,6 +119,10 @@ pub fn Journal.start(edit self, attempt: Attempt) -> RunId {
       and @contents.ledger.runs == old @contents.ledger.runs + [Run { attempt }]
   }
 
+  claim if succeeds {
+    Journal.record(event: :started(Started { run: result, attempt })) returned _
+  }
+
   run = @contents.ledger.runs.size
   @record(:started(Started { run, attempt }))
   run
@@ -126,6 +134,10 @@ pub fn Journal.end(edit self, run: RunId, outcome: Outcome) {
     run < runs.size
       and runs[run].outcome is none
       and @contents.ledger.runs == runs.with_item_at(run, Run { ..runs[run], outcome })
+  }
+
+  claim if succeeds {
+    Journal.record(event: :ended(Ended { run, outcome })) returned _
   }
 
   @record(:ended(Ended { run, outcome }))

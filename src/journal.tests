@@ -25,3 +25,9 @@ test "a torn last line is left out" {
   expect whole_lines("{cold}\n{settled[..cut + 1]}") == "{cold}\n".bytes
   expect whole_lines("{cold}\n\0{settled[cut..]}\n") == "{cold}\n".bytes
 }
+
+test "a run's events read back as they were written" (started: Started, ended: Ended) {
+  event = each(Event.started(started), Event.ended(ended))
+  line = json.encode(event)
+  expect not line.contains("\n") and json.decode_saved<Event>(line) == event
+}
