@@ -58,3 +58,24 @@ test "a step that was killed is repeated by the next sweep, unless it has been b
   end = add_run(edit ledger, at(1, 4), middle, lift_of(0))
   expect gap.progress(ledger, 1, later) == :crossed(end)
 }
+
+test "a later sweep repeats a crash or bad output by itself, and other failures when it's asked" {
+  (failure, is_repeated) = each(
+    (Failure.exited(1), true),
+    (Failure.killed(9), true),
+    (Failure.left_processes, true),
+    (Failure.bad_residual, true),
+    (Failure.no_answer, true),
+    (Failure.diverged, false),
+    (Failure.stalled, false),
+    (Failure.timed_out, false),
+    (Failure.not_converged, false),
+  )
+  var ledger = Ledger()
+  attempt = Attempt { point: at(1, 0), seed: none }
+  _ = add_run(edit ledger, attempt.point, none, :failed(failure))
+
+  expect (step(ledger, attempt, Retries { earlier_runs: 1 }) is :needs(_)) == is_repeated
+  expect step(ledger, attempt, Retries { earlier_runs: 1, any_failure: true }) == :needs(attempt)
+  expect step(ledger, attempt, Retries { earlier_runs: 0, any_failure: true }) == :impassable
+}

@@ -47,3 +47,19 @@ test "neighbors are one step away along one axis" {
 test "the easiest case is the slowest and most level" {
   expect grid_of("0.7,0.3", "-4,-1,2").easiest_first()[0] == at(0.3, -1)
 }
+
+type Value = Int where -3 <= it <= 3
+type Values = List<Value> where it.size > 0
+
+test "a grid has just the cases that were listed, in any order and with any repeats" (
+  speeds: Values,
+  angles: Values,
+  speed: Value,
+  angle: Value,
+) {
+  cases = grid_of(speeds.map(each => "{each}").join(","), angles.map(each => "{each}").join(","))
+  point = at(Number(speed), Number(angle))
+  is_listed = speeds.has(speed) and angles.has(angle)
+  expect cases.has(point) == is_listed
+  expect cases.points().count(each => each == point) == Int(is_listed)
+}

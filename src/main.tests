@@ -75,6 +75,18 @@ test "a signal stops the solvers, waits for them, and saves what's known" {
   })
 }
 
+test "a second Ctrl-C doesn't wait for the solvers" {
+  with_licenses(1, () => {
+    process = start_command("run wing --solver cfd --speeds 1 --angles 0")
+    wait(5s)
+    process.signal(:int)
+    expect process.wait_for_exit(1s) is none
+    process.signal(:int)
+    expect process.wait_for_exit(1s) == 130
+    expect run_command("ancestry wing 1,0").stdout == "Run 0, from a cold start, hasn't finished.\n"
+  })
+}
+
 test "a missing solver ends the sweep" {
   with_licenses(1, () => {
     Exec.only_scripts = true
@@ -88,6 +100,7 @@ test "a wrong option is refused before anything runs" {
   with_licenses(0, () => {
     for option in [
       "--licenses 0",
+      "--licenses 1001",
       "--from 1,5",
       "--from 1",
       "--lift-tolerance -1",
@@ -155,6 +168,18 @@ test "a seed that has been deleted isn't passed to the solver" {
     result = run_command("run copy --solver cfd --speeds 1,2 --angles 0")
     expect result.exit_code == 1 and LicenseServer.checkouts() == 1
     expect result.stderr == "neighbor: run 1: \"copy/runs/0\": no such file or folder\n"
+  })
+}
+
+test "after a fault nothing more is started, and the run in progress is still recorded" {
+  with_licenses(2, () => {
+    _ = solve("--speeds 1 --angles 0")
+    write_file("copy/journal.jsonl", saved("journal.jsonl"))
+
+    // The cold start takes one license, and the step from the missing seed takes the other.
+    result = run_command("run copy --solver cfd --speeds 1 --angles 0:6:2 --from 1,6 --licenses 2")
+    expect result.exit_code == 1 and LicenseServer.checkouts() == 2
+    expect read_file("copy/lift.csv") == "angle\\speed,1\n0,1\n2,\n4,\n6,1\n"
   })
 }
 
