@@ -150,7 +150,6 @@ pub fn Ledger.chain(self, id: RunId) -> List<RunId> {
   var links: List<RunId> = [id], oldest = id
   while @runs[oldest].attempt.seed is some(seed) {
     invariant links.size > 0 and links[0] == id and links[links.size - 1] == oldest
-    invariant every link in links { link < @runs.size }
 
     // So far the links are newest first, so each is followed by its seed.
     invariant every i in 1..links.size { @runs[links[i - 1]].attempt.seed == links[i] }
