@@ -37,6 +37,14 @@ claim before Sweep.run(running, _) {
 }
 
 fn run_sweep(sweep: Sweep) -> u8 {
+  // What's published is this sweep's record, as the sweep left it.
+  claim before publish(published, ledger) {
+    identical(published, sweep)
+      and any Sweep.run(_, left) returned _ { identical(left.contents.ledger, ledger) }
+  }
+
+  claim if succeeds { last publish returned code and code == result }
+
   var opened = sweep.open_journal()
   fault = sweep.run(edit opened)
   exit_code = tasks.uncanceled(forever, () => publish(sweep, opened.contents.ledger))

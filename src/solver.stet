@@ -44,6 +44,14 @@ pub fn Solver.run(self, study: Study, id: RunId, attempt: Attempt) -> Outcome {
       and exec.wait_and_kill_leftovers returned none | some(false)
   }
 
+  // Every run that ended so is judged as clean.
+  claim before Monitor.outcome(_, ending) {
+    ending is :clean
+      or last Solver.watch returned some(_)
+      or last exec.wait_and_kill_leftovers returned some(true)
+      or not last exec.wait_for_end returned :exited(0)
+  }
+
   // The outcome is the monitor's, and a run is only judged clean once its output has all been read.
   claim if succeeds { last Monitor.outcome returned outcome and outcome == result }
   claim before Monitor.outcome(monitor, _) { identical(monitor.criteria, @criteria) }
