@@ -27,6 +27,7 @@
 - A run has no time limit unless one is given. Processes that a solver leaves behind get `--grace` to exit, and are then killed.
 - A later sweep repeats interrupted runs, crashes and malformed output by itself. It repeats a run that diverged, stalled, ran out of time or didn't converge only with `--retry`. It repeats no step that halfway cases have got past.
 - Once a folder has a result, a sweep there has to give the same `--solver`, spelled the same, and the same `--residual`. Only one sweep uses a folder at a time, and sweeps in different folders don't share their count of licenses.
-- If the solver can't be started, or a seed's folder is missing, nothing more is started. The runs in progress finish, and the command exits with 1.
+- If the solver can't be started, a seed's folder is missing, or a run's log can't be written, that run is given up and nothing more is started. The other runs finish, and the command exits with 1.
+- A solver's standard output is a pipe, so one that prints a lot has to wait while the sweep is suspended, as by Ctrl-Z.
 - A second Ctrl-C kills the command and its solvers at once. The next sweep waits until those are gone, by a lock that each solver inherits as descriptor 3.
 - The CSV files are written when a sweep ends. `report` uses the latest sweep's grid and tolerances.

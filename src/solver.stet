@@ -3,6 +3,7 @@ import cli
 import error
 import exec
 import io
+import net
 import streams
 import system
 import tasks
@@ -12,8 +13,10 @@ import ./monitor { Criteria, Ending, Monitor }
 import ./outcomes { Outcome }
 import ./study { Study }
 
-// How often a quiet solver's output is looked at.
+// How often a quiet solver is checked on.
 const poll_interval = 100ms
+
+const max_chunk_bytes = 65_536
 
 pub data Solver {
   program: cli.Setting,
@@ -82,17 +85,20 @@ pub fn Solver.run(self, study: Study, id: RunId, attempt: Attempt) -> Outcome {
   }
 
   // Only `watch` responds to a cancel, so that no other step is left half done.
-  var output = tasks.uncanceled(forever, () => @prepare(study, id))
+  log = tasks.uncanceled(forever, () => prepare(study, id))
   child = tasks.uncanceled(forever, () => @start(study, id, attempt))
+  pipe = Exec.stream(child, :output) else panic("a solver prints to a pipe")
+  var output = Output { pipe, log, monitor: Monitor(@criteria) }
   stopped = @watch(child, edit output) catch e {
-    _ = @finish(child)
+    _ = @finish(child, output)
     fail e
   }
 
-  ending = @finish(child)
+  ending = @finish(child, output)
   tasks.uncanceled(forever, () => {
+    if stopped is none { output.read_to_end(ending) } else { output.log.add(output.rest()) }
+    Net.close(pipe)
     wait_for_license(study, id)
-    if stopped is none { output.read_to_end(ending) }
     outcome = output.monitor.outcome(stopped else ending)
     if outcome is :settled(_) { io.sync_tree(study.run_folder(id)) }
     outcome
@@ -103,11 +109,13 @@ spec fn is_real_path(word: Text, path: Path) -> Bool {
   any io.real_path(asked) returned found { asked == path and found == word }
 }
 
-fn Solver.prepare(self, study: Study, id: RunId) -> Output {
+// Makes the run's folder, and returns its empty log.
+fn prepare(study: Study, id: RunId) -> io.File {
   io.make_folders(study.run_folder(id))
   io.make_folders(study.logs(), durable: false)
-  file = io.open_to_write(study.output_log(id), durable: false)
-  Output { file, monitor: Monitor(@criteria) }
+  log = io.open_to_write(study.output_log(id), durable: false)
+  log.resize(0)
+  log
 }
 
 fn Solver.command(self, words: [Text]) -> exec.Command {
@@ -132,8 +140,8 @@ fn Solver.start(self, study: Study, id: RunId, attempt: Attempt) -> exec.Child {
   }
 
   options = exec.Start {
-    // With files in place of pipes, a solver can never be held up by what it prints as it exits.
-    output: :file(study.output_log(id), :truncate),
+    // A file would lose lines if the disk filled up, or if the solver opened /dev/stdout.
+    output: :pipe,
     error: :file(study.error_log(id), :truncate),
     extra_fds: [inherited.id()],
     // A solver is usually a script, and hasn't exited until all that it started has.
@@ -151,28 +159,32 @@ fn Solver.start(self, study: Study, id: RunId, attempt: Attempt) -> exec.Child {
 fn Solver.watch(self, child: exec.Child, edit output: Output) -> Ending? {
   started = Clock.monotonic()
   while not Exec.has_ended(child) {
-    has_more = tasks.uncanceled(forever, () => output.read_chunk())
     if output.monitor.hopeless is some(failure) { return :failed(failure) }
     if tasks.is_canceled() { return :interrupted }
     if Clock.monotonic() - started >= @time_limit { return :failed(:timed_out) }
 
-    _ = if has_more { tasks.yield_now() } else { exits_within(child, poll_interval) }
+    chunk = output.wait_for_chunk(child)
+    tasks.uncanceled(forever, () => output.record(chunk))
   }
 
   none
 }
 
-fn exits_within(child: exec.Child, time: Duration) -> Bool {
-  tasks.limit_waits(time, () => Exec.wait_without_reaping(child)) is :exited
+fn Solver.stop(self, child: exec.Child, output: Output) {
+  _ = Exec.signal(child, :term, group: true)
+  signaled = Clock.monotonic()
+  while not Exec.has_ended(child) and Clock.monotonic() - signaled < @grace {
+    // The pipe has to be emptied even if the disk is full, or the solver might be unable to exit.
+    output.log.add(output.wait_for_chunk(child)) catch _ {}
+  }
+
+  if not Exec.has_ended(child) { _ = Exec.signal(child, :kill, group: true) }
 }
 
 // Stops the solver if it's still running, and waits for it to exit, however long that takes.
-fn Solver.finish(self, child: exec.Child) -> Ending {
+fn Solver.finish(self, child: exec.Child, output: Output) -> Ending {
   ending: Ending = tasks.uncanceled(forever, () => {
-    if not Exec.has_ended(child) {
-      _ = Exec.signal(child, :term, group: true)
-      if not exits_within(child, @grace) { _ = Exec.signal(child, :kill, group: true) }
-    }
+    if not Exec.has_ended(child) { @stop(child, output) }
 
     // What had to be killed may have been in the middle of writing the solution.
     killed_leftovers = exec.wait_and_kill_leftovers(child) == true
@@ -196,22 +208,43 @@ pub fn wait_for_license(study: Study, id: RunId) {
   io.remove(study.license_lock(id), durable: false)
 }
 
-// A solver's standard output, which is read as it grows.
+// A solver's standard output, which goes to its log and its monitor.
 type Output {
-  file: io.File,
+  pipe: net.ConnId,
+  log: io.File,
   monitor: Monitor,
-  offset: Size = 0,
   lines: streams.LineReader = streams.LineReader.new(system.no_limit),
 }
 
-// Returns false if there was nothing new.
-fn Output.read_chunk(edit self) -> Bool {
-  @read_lines(@file.next_at(edit @offset) else return false, is_last: false)
-  true
+// The chunk is empty if the solver exits, or stays quiet for `poll_interval`.
+fn Output.wait_for_chunk(self, child: exec.Child) -> List<u8> {
+  _ = tasks.yield_now()
+  var chunk = List<u8>()
+  tasks.limit_waits(poll_interval, () => {
+    if Net.read(@pipe, edit chunk, max_chunk_bytes) is not :ok(_) {
+      _ = Exec.wait_without_reaping(child)
+    }
+  })
+
+  chunk
+}
+
+// What's left in the pipe. This doesn't wait, since a process that couldn't be killed may hold it
+// open.
+fn Output.rest(self) -> List<u8> {
+  var bytes = List<u8>()
+  while Net.read_some(@pipe, edit bytes, max_chunk_bytes) is :ok(count) and count > 0 {}
+  bytes
+}
+
+fn Output.record(edit self, take chunk: List<u8>) {
+  if chunk.is_empty() { return }
+  @log.add(chunk)
+  @read_lines(chunk, is_last: false)
 }
 
 fn Output.read_to_end(edit self, ending: Ending) {
-  while @read_chunk() { _ = tasks.yield_now() }
+  @record(@rest())
 
   // A solver that crashed may have printed only part of its last line.
   if ending is :clean { @read_lines([], is_last: true) }

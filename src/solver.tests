@@ -1,5 +1,5 @@
 import exec { Script, ScriptStep }
-import server/scenarios { read_file, run_command }
+import server/scenarios { read_file, run_command, set_disk_fault, start_command, wait }
 
 with scenarios
 
@@ -74,6 +74,30 @@ test "an interrupted run still gets its time to exit" {
 
 test "a solver that can't start isn't a failed case" {
   expect_run(Script { runnable: false }, "can't run cfd: it isn't a program")
+}
+
+// More than a pipe holds.
+fn flood() -> Text { "x".repeat(300_000) }
+
+test "what a stopped run prints is logged, and neither holds it up nor changes its outcome" {
+  steps: List<ScriptStep> = [:sleep(65s), :stdout("{flood()}\n"), blows_up]
+  scenarios.run(run_one, autostart: false, () => {
+    Exec.register("cfd", Script { steps, ignores_signals: true })
+    expect run_command("--solver cfd").stdout == "ran out of time after 65s\n"
+    expect read_file("wing/logs/0.out") == "{flood()}\nresidual nan\n"
+  })
+}
+
+test "a full disk isn't a failed case, and the solver still gets its time to exit" {
+  steps: List<ScriptStep> = [:sleep(2s), converges, :stdout(flood()), :sleep(5s)]
+  scenarios.run(run_one, autostart: false, () => {
+    Exec.register("cfd", Script { steps, ignores_signals: true })
+    process = start_command("--solver cfd")
+    wait(1s)
+    set_disk_fault(:full)
+    expect process.wait_for_exit(5s) is none and process.wait_for_exit(2s) == 1
+    expect process.stdout() == "\"wing/logs/0.out\": the disk is full\n"
+  })
 }
 
 type Line = converged | unconverged | lift(u8) | drag(u8) | chatter
