@@ -47,6 +47,14 @@ pub fn Solver.run(self, study: Study, id: RunId, attempt: Attempt) -> Outcome {
       and exec.wait_and_kill_leftovers returned none | some(false)
   }
 
+  // A solver that seems to exit by itself may have had the sweep's signal too. So its exit only
+  // counts, for its case or against it, if the sweep still hasn't been interrupted a moment later.
+  claim before Monitor.outcome(_, ending) {
+    ending is :interrupted
+      or last Solver.watch returned some(_)
+      or after exec.wait_for_end returned _ { Timer.sleep returned :woke }
+  }
+
   // Every run that ended so is judged as clean.
   claim before Monitor.outcome(_, ending) {
     ending is :clean
