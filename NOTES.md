@@ -29,5 +29,6 @@
 - Once a folder has a result, a sweep there has to give the same `--solver`, spelled the same, and the same `--residual`. Only one sweep uses a folder at a time, and sweeps in different folders don't share their count of licenses.
 - If the solver can't be started, a seed's folder is missing, or a run's log can't be written, that run is given up and nothing more is started. The other runs finish, and the command exits with 1.
 - A solver's standard output is a pipe, so one that prints a lot has to wait while the sweep is suspended, as by Ctrl-Z.
+- A run whose solver exits within 10 ms before the sweep is signaled counts as interrupted, whatever its exit code, since a batch system signals both.
 - A second Ctrl-C kills the command and its solvers at once. The next sweep waits until those are gone, by a lock that each solver inherits as descriptor 3.
 - The CSV files are written when a sweep ends. `report` uses the latest sweep's grid and tolerances.

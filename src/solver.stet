@@ -16,6 +16,10 @@ import ./study { Study }
 // How often a quiet solver is checked on.
 const poll_interval = 100ms
 
+// A batch system signals a whole job at once, but the sweep may hear of a solver's exit before its
+// own signal. This is how long it gives that signal to arrive.
+const signal_delay = 10ms
+
 const max_chunk_bytes = 65_536
 
 pub data Solver {
@@ -55,12 +59,13 @@ pub fn Solver.run(self, study: Study, id: RunId, attempt: Attempt) -> Outcome {
       or after exec.wait_for_end returned _ { Timer.sleep returned :woke }
   }
 
-  // Every run that ended so is judged as clean.
+  // Every other run is judged as clean.
   claim before Monitor.outcome(_, ending) {
     ending is :clean
       or last Solver.watch returned some(_)
       or last exec.wait_and_kill_leftovers returned some(true)
       or not last exec.wait_for_end returned :exited(0)
+      or any Timer.sleep returned end { end is not :woke }
   }
 
   // The outcome is the monitor's, and a run is only judged clean once its output has all been read.
@@ -92,7 +97,7 @@ pub fn Solver.run(self, study: Study, id: RunId, attempt: Attempt) -> Outcome {
       and (if attempt.seed is some(seed) { is_real_path(words[3], study.run_folder(seed)) })
   }
 
-  // Only `watch` responds to a cancel, so that no other step is left half done.
+  // A cancel only cuts short the waits in `watch` and `finish`, so no other step is left half done.
   log = tasks.uncanceled(forever, () => prepare(study, id))
   child = tasks.uncanceled(forever, () => @start(study, id, attempt))
   pipe = Exec.stream(child, :output) else panic("a solver prints to a pipe")
@@ -204,8 +209,7 @@ fn Solver.finish(self, child: exec.Child, output: Output) -> Ending {
     }
   })
 
-  // A batch system signals a whole job at once, and that isn't the fault of the case.
-  if ending is :failed(_) and tasks.is_canceled() { :interrupted } else { ending }
+  if Timer.sleep(signal_delay) is :woke { ending } else { :interrupted }
 }
 
 // Waits until none of this run's processes is left, including any that couldn't be killed.
