@@ -191,6 +191,15 @@ test "an old run's folder isn't used again after the journal is lost" {
   })
 }
 
+test "an old run's folder isn't used again even if those before it are gone" {
+  with_licenses(1, () => {
+    write_file("wing/runs/1/solution", "from another sweep")
+    result = solve("--speeds 1 --angles 0,2")
+    expect saved("runs/1/solution") == "from another sweep"
+    expect result.exit_code == 1 and result.stderr.ends_with("isn't in the journal\n")
+  })
+}
+
 test "no recorded result is lost to a kill, a power cut or a failing disk" {
   // A solver that's killed can't check its license in, so this test can't count them.
   with_licenses(100, () => {
