@@ -84,6 +84,10 @@ pub fn Solver.run(self, study: Study, id: RunId, attempt: Attempt) -> Outcome {
   // A solution is on the disk before it's fit to seed others.
   claim if succeeds and result is :settled(_) { io.sync_tree(study.run_folder(id)) returned _ }
 
+  // Its folder is new. A solver might restart from what it found there, and its chain would then be
+  // wrong.
+  claim before exec.start(_, _) { io.exists(study.run_folder(id)) returned false }
+
   // The solver is given this case, this run's folder and the folder of this attempt's seed.
   claim before exec.start(command, _) {
     last Solver.command returned made and identical(made, command)
