@@ -128,6 +128,7 @@ spec fn is_real_path(word: Text, path: Path) -> Bool {
 
 // Makes the run's folder, and returns its empty log.
 fn prepare(study: Study, id: RunId) -> io.File {
+  study.check_unused(id)
   io.make_folders(study.run_folder(id))
   io.make_folders(study.logs(), durable: false)
   log = io.open_to_write(study.output_log(id), durable: false)

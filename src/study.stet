@@ -1,4 +1,6 @@
 // The folder that holds everything about one wing.
+import error
+import io
 import system
 import ./ledger { RunId }
 
@@ -14,3 +16,9 @@ pub fn Study.run_folder(self, id: RunId) -> Path { "{@top}/runs/{id}" }
 pub fn Study.output_log(self, id: RunId) -> Path { "{@top}/logs/{id}.out" }
 pub fn Study.error_log(self, id: RunId) -> Path { "{@top}/logs/{id}.err" }
 pub fn Study.license_lock(self, id: RunId) -> Path { "{@top}/logs/{id}.lock" }
+
+// Fails if a run that has yet to start already has a folder.
+pub fn Study.check_unused(self, id: RunId) {
+  folder = @run_folder(id)
+  if io.exists(folder) { fail error.other("{folder.display()} isn't in the journal") }
+}

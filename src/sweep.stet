@@ -1,6 +1,5 @@
 // Keeps every license at work until the plan is done. Each license is a task that runs one solver
 // at a time, and one more task owns the ledger and hands out the work.
-import error
 import exec
 import io
 import queue { Queue, Request, Response }
@@ -34,11 +33,8 @@ pub fn Sweep.open_journal(self) -> Journal {
   io.make_folders(@study.logs())
   var opened = Journal.open(@study.journal())
 
-  // A solver might restart from what it found in its folder, and its chain would then be wrong.
-  next_folder = @study.run_folder(opened.contents.ledger.runs.size)
-  if io.exists(next_folder) {
-    fail error.other("{next_folder.display()} isn't in the journal")
-  }
+  // If the journal has been lost, this usually says so before anything is added to the new one.
+  @study.check_unused(opened.contents.ledger.runs.size)
 
   opened.begin_sweep(Setup {
     solver: @solver.program.text(),
