@@ -1,5 +1,5 @@
 import exec { Script, ScriptStep }
-import server/scenarios { read_file, run_command, set_disk_fault, start_command, wait }
+import server/scenarios { power_loss, read_file, run_command, set_disk_fault, start_command, wait }
 
 with scenarios
 
@@ -97,6 +97,29 @@ test "a full disk isn't a failed case, and the solver still gets its time to exi
     set_disk_fault(:full)
     expect process.wait_for_exit(5s) is none and process.wait_for_exit(2s) == 1
     expect process.stdout() == "\"wing/logs/0.out\": the disk is full\n"
+  })
+}
+
+// It does as `rm -r "$3"; cp -r "$4" "$3"` would.
+fn replace_folder() -> u8 {
+  folder: Path = "{Env.args()[2]}"
+  {
+    io.remove(folder, durable: false)
+    io.make_folders(folder, durable: false)
+    io.save("{folder}/solution", "solved", durable: false)
+    io.write_stdout("residual 0\nlift 1\ndrag 1\n")
+  } catch _ {
+    return 1
+  }
+
+  0
+}
+
+test "a solution survives a power cut, even if the solver made its folder afresh" {
+  scenarios.run(run_one, autostart: false, other_programs: _ => replace_folder(), () => {
+    expect run_command("--solver cfd").stdout == "settled after 0s\n"
+    power_loss()
+    expect read_file("wing/runs/0/solution") == "solved"
   })
 }
 
