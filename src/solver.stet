@@ -81,8 +81,14 @@ pub fn Solver.run(self, study: Study, id: RunId, attempt: Attempt) -> Outcome {
     }
   }
 
-  // A solution is on the disk before it's fit to seed others.
-  claim if succeeds and result is :settled(_) { io.sync_tree(study.run_folder(id)) returned _ }
+  // A solution is on the disk before it's fit to seed others. So is its folder's name, since the
+  // solver may have made that afresh.
+  claim if succeeds and result is :settled(_) {
+    after exec.wait_for_end returned _ {
+      io.sync_tree(study.run_folder(id)) returned _
+        and io.sync_parent(study.run_folder(id)) returned _
+    }
+  }
 
   // Its folder is new. A solver might restart from what it found there, and its chain would then be
   // wrong.
