@@ -123,7 +123,11 @@ pub fn Solver.run(self, study: Study, id: RunId, attempt: Attempt) -> Outcome {
     Net.close(pipe)
     wait_for_license(study, id)
     outcome = output.monitor.outcome(stopped else ending)
-    if outcome is :settled(_) { io.sync_tree(study.run_folder(id)) }
+    if outcome is :settled(_) {
+      io.sync_tree(study.run_folder(id))
+      io.sync_parent(study.run_folder(id))
+    }
+
     outcome
   })
 }
