@@ -59,7 +59,8 @@ pub fn Solver.run(self, study: Study, id: RunId, attempt: Attempt) -> Outcome {
       or after exec.wait_for_end returned _ { Timer.sleep returned :woke }
   }
 
-  // Every other run is judged as clean.
+  // Short of that, every run that exited with 0 by itself and left nothing running is judged as
+  // clean.
   claim before Monitor.outcome(_, ending) {
     ending is :clean
       or last Solver.watch returned some(_)
@@ -68,7 +69,7 @@ pub fn Solver.run(self, study: Study, id: RunId, attempt: Attempt) -> Outcome {
       or any Timer.sleep returned end { end is not :woke }
   }
 
-  // The outcome is the monitor's, and a run is only judged clean once its output has all been read.
+  // The outcome is the monitor's, and a run is only judged clean after a last read of its output.
   claim if succeeds { last Monitor.outcome returned outcome and outcome == result }
   claim before Monitor.outcome(monitor, _) { identical(monitor.criteria, @criteria) }
   claim before Monitor.outcome(monitor, ending) {
@@ -96,7 +97,8 @@ pub fn Solver.run(self, study: Study, id: RunId, attempt: Attempt) -> Outcome {
 
   // The solver is given this case, this run's folder and the folder of this attempt's seed.
   claim before exec.start(command, _) {
-    last Solver.command returned made and identical(made, command)
+    last Solver.command(_, words) returned _
+      and identical(command, exec.any_program(@program.setting(), words))
   }
 
   claim before Solver.command(_, words) {
@@ -185,6 +187,11 @@ fn Solver.start(self, study: Study, id: RunId, attempt: Attempt) -> exec.Child {
 
 // Returns why the solver should be stopped, or none if it exits by itself.
 fn Solver.watch(self, child: exec.Child, edit output: Output) -> Ending? {
+  claim if succeeds { (result is none) == (last Exec.has_ended returned true) }
+
+  // A run that has been found hopeless isn't left to go on.
+  claim before Output.wait_for_chunk(watched, _) { watched.monitor.hopeless is none }
+
   started = Clock.monotonic()
   while not Exec.has_ended(child) {
     if output.monitor.hopeless is some(failure) { return :failed(failure) }
@@ -230,6 +237,9 @@ fn Solver.finish(self, child: exec.Child, output: Output) -> Ending {
 // Waits until none of this run's processes is left, including any that couldn't be killed.
 pub fn wait_for_license(study: Study, id: RunId) {
   claim if succeeds { io.lock(study.license_lock(id)) returned _ }
+
+  // A lock on a new file of the same name would wait for nobody.
+  claim before io.remove(_, _) { io.lock(study.license_lock(id)) returned _ }
 
   _lock = io.lock(study.license_lock(id))
   io.remove(study.license_lock(id), durable: false)
