@@ -85,6 +85,10 @@ test "a larger grid reuses what's solved" {
 type Licenses = Int where 1 <= it <= 5
 type Percent = Int where 0 <= it <= 100
 
+fn drawn_outcome(failing: Percent) -> Outcome {
+  if Sim.below(100) < failing { :failed(:diverged) } else { lift_of(Number(Sim.below(1000))) }
+}
+
 test "whatever the solver does, the sweep ends with every case tried" (
   licenses: Licenses,
   check: Check,
@@ -97,9 +101,7 @@ test "whatever the solver does, the sweep ends with every case tried" (
     Planner(plan),
     licenses,
     count => Sim.below(count),
-    (_, _) => {
-      if Sim.below(100) < failing { :failed(:diverged) } else { lift_of(Number(Sim.below(1000))) }
-    },
+    (_, _) => drawn_outcome(failing),
   )
 
   for point in plan.grid.points() {
@@ -115,4 +117,37 @@ test "whatever the solver does, the sweep ends with every case tried" (
 
   var resumed = Planner(plan)
   expect resumed.next(ledger) is none
+}
+
+type Steps = Int where 0 <= it <= 30
+
+test "every case is approached from every side, even after an interruption on a coarser grid" (
+  licenses: Licenses,
+  failing: Percent,
+  steps: Steps,
+) {
+  var ledger = Ledger(), first = Planner(plan_of("1,3", "0,2"))
+  while ledger.runs.size < steps and first.next(ledger) is some(attempt) {
+    id = ledger.start(attempt)
+    ledger.end(id, if id == steps - 1 { :interrupted } else { drawn_outcome(failing) })
+  }
+
+  plan = plan_of("1:3:1", "0:2:1")
+  retries = Retries { earlier_runs: ledger.runs.size }
+  carry_out(
+    edit ledger,
+    Planner(plan, retries),
+    licenses,
+    count => Sim.below(count),
+    (_, _) => drawn_outcome(failing),
+  )
+
+  for from in plan.grid.points() {
+    seed = ledger.settled_at(from).first() else continue
+    for point in plan.grid.neighbors(from) {
+      expect ledger.runs.any(
+        run => run.attempt == Attempt { point, seed } and run.outcome != Outcome.interrupted
+      )
+    }
+  }
 }
