@@ -1,0 +1,79 @@
+#!/bin/sh
+# Checks with real processes that a solver gets to clean up however its sweep ends, and that the next
+# sweep waits for it. The folder `job` is a job on a cluster, which holds the one license.
+set -eu
+
+cat > solver <<'END'
+#!/bin/sh
+mkdir job || touch overdrawn
+if [ -e resumed ]; then
+  rmdir job
+  printf 'residual 0\nlift 1\ndrag 1\n'
+  exit
+fi
+
+cancel() {
+  trap '' TERM
+  touch canceling
+  until [ -e released ]; do sleep 0.1; done
+  rmdir job
+  exit 0
+}
+
+trap '' PIPE
+trap cancel TERM
+touch started
+while :; do
+  echo working
+  sleep 0.01
+done
+END
+chmod +x solver
+
+await() {
+  for _ in $(seq 100); do test -e "$1" && return; sleep 0.1; done
+  echo "$PWD/$1 never appeared"
+  exit 1
+}
+
+# A shell's background jobs would otherwise ignore Ctrl-C.
+start_sweep() {
+  env --default-signal=INT "$PROGRAM" run wing --solver ../solver --speeds 1 --angles 0 \
+    --time-limit 1m > out 2> err &
+  sweep=$!
+}
+
+# Ends the sweep by these signals. It has to exit with this code while its solver is still canceling.
+end_sweep() {
+  expected=$1
+  shift
+  await started
+  for signal in "$@"; do
+    kill "-$signal" "$sweep"
+    await canceling
+    sleep 0.3
+  done
+
+  code=0
+  wait "$sweep" || code=$?
+  test "$code" = "$expected"
+  test -e job
+  touch resumed
+}
+
+expect_clean_up() (
+  mkdir "$*" && cd "$*"
+  start_sweep
+  end_sweep "$@"
+
+  start_sweep
+  sleep 1
+  test ! -e wing/runs/1
+  touch released
+  wait "$sweep"
+  test ! -e overdrawn
+  grep -q '^0,.*,was interrupted,' wing/runs.csv
+)
+
+expect_clean_up 137 KILL
+expect_clean_up 130 INT INT
