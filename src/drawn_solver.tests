@@ -31,15 +31,25 @@ pub type Behaviors = List<Behavior> where 1 <= it.size <= 5
 // `answer` is only set if the solver converged, and then exited cleanly without being stopped.
 pub data Seen { speed: Text, angle: Text, chain: Text, answer: Levels? = none }
 
-pub shared port Witness = Testimony { begin_sweep, check_out, check_in, killed_all, in_use, runs }
+pub shared port Witness = Testimony {
+  begin_sweep, check_out, check_in, lose_power, in_use, in_use_by_latest_sweep, runs,
+}
 
-pub data Testimony { licenses: Int = 0, taken: Int = 0, seen: Map<Int, Seen> = Map() }
+pub data Testimony {
+  licenses: Int = 0,
+  taken: Int = 0,
+  // How many of those are held by the solvers of earlier sweeps.
+  lingering: Int = 0,
+  seen: Map<Int, Seen> = Map(),
+}
 
-pub fn Testimony.begin_sweep(edit self, licenses: Int) { @licenses = licenses }
+pub fn Testimony.begin_sweep(edit self, licenses: Int) {
+  (@licenses, @lingering) = (licenses, @taken)
+}
 
 pub fn Testimony.check_out(edit self, id: Int, speed: Str, angle: Str, seed: Int?) {
   @taken += 1
-  expect @taken <= @licenses and not @seen.has(id)
+  expect @taken <= @licenses and @lingering == 0 and not @seen.has(id)
 
   var chain = "{id}"
   if seed is some(earlier) {
@@ -53,20 +63,24 @@ pub fn Testimony.check_out(edit self, id: Int, speed: Str, angle: Str, seed: Int
 
 pub fn Testimony.check_in(edit self, id: Int, answer: Levels?) {
   @taken -= 1
+  if @lingering > 0 { @lingering -= 1 }
   @seen[id].answer = answer
 }
 
-// A solver that's killed can't check its own license in.
-pub fn Testimony.killed_all(edit self) { @taken = 0 }
+// Only a power cut excuses a solver from checking its own license in.
+pub fn Testimony.lose_power(edit self) { (@taken, @lingering) = (0, 0) }
 pub fn Testimony.in_use(self) -> Int { @taken }
+pub fn Testimony.in_use_by_latest_sweep(self) -> Int { @taken - @lingering }
 pub fn Testimony.runs(self) -> Map<Int, Seen> { @seen }
 
 fn run_id(folder: Str) -> Int {
   folder.cut_last('/').1?.to_int() else panic("it's a run's folder")
 }
 
-// This works even after the solver is told to stop.
-fn print(text: Str) { tasks.uncanceled(1h, () => io.write_stdout(text)) }
+// This works even after the solver is told to stop, and does nothing once its sweep is gone.
+fn print(text: Str) {
+  tasks.uncanceled(1h, () => io.write_stdout(text)) catch io.Error { reason: :closed, .. } {}
+}
 
 fn work(behavior: Behavior, folder: Path) {
   print("residual 1\n")
@@ -87,6 +101,9 @@ pub fn run(behaviors: Behaviors) -> u8 {
   arguments = Env.args()
   id = run_id(arguments[2])
   behavior = behaviors[id % behaviors.size]
+
+  // A real solver inherits this lock, but a simulated one doesn't.
+  _lock = io.lock("wing/logs/{id}.lock")
   (exit_code, _) = sockets.until_signal([:term], 1h, () => {
     Witness.check_out(
       id,

@@ -10,7 +10,8 @@ with scenarios, Witness = Testimony {}
 type Few = Int where 1 <= it <= 3
 data Settings { speeds: Few, angles: Few, licenses: Few, check: Check, halves: Bool, retries: Bool }
 
-type Stop = signal | kill | power_cut
+// test/killed.sh has the second Ctrl-C, since a simulated one kills the solvers outright.
+type Stop = signal | signal_then_kill | kill | power_cut
 type Tenths = Int where 0 <= it <= 80
 data Interrupted { settings: Settings, stop: Stop, after: Tenths }
 type Interruptions = List<Interrupted> where it.size <= 2
@@ -37,13 +38,21 @@ fn Interrupted.carry_out(self) -> Text {
   if process.exit_code() is none {
     match @stop {
       :signal => process.signal(:int)
+      :signal_then_kill => {
+        process.signal(:int)
+        if process.wait_for_exit(500ms) is none { process.signal(:kill) }
+      }
       :kill => process.signal(:kill)
-      :power_cut => power_loss()
+      :power_cut => {
+        power_loss()
+        Witness.lose_power()
+      }
     }
   }
 
-  expect process.wait_for_exit(1m) is not none
-  if @stop is :signal { expect Witness.in_use() == 0 } else { Witness.killed_all() }
+  // A sweep that's killed leaves the next one to wait for its solvers.
+  expect process.wait_for_exit(if @stop is :signal { 1m } else { 100ms }) is not none
+  if @stop is :signal { expect Witness.in_use_by_latest_sweep() == 0 }
   process.stderr()
 }
 

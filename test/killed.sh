@@ -77,3 +77,5 @@ expect_clean_up() (
 
 expect_clean_up 137 KILL
 expect_clean_up 130 INT INT
+expect_clean_up 137 TERM KILL
+expect_clean_up 142 ALRM  # The sweep has no handler for this one.
