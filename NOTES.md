@@ -8,13 +8,12 @@
 - **Should failures outlast a change of solver?** In a folder with no result yet, a sweep with a mended wrapper, or another `--solver` or `--residual`, still needs `--retry`. A solver that printed no residual at all counts as not converged. Those runs could be repeated unasked.
 - **Should solved cases that are off the grid be seeds?** They aren't, so a sweep of angles 13 and 14 starts cold even if 12 was solved in that folder. List 12 too to start from it.
 - **Is a run that's recovering from a spike stalled?** Progress is measured from before the spike, so it's stopped unless it gets back there within `--patience`, even if it's falling steadily. Measuring from the spike would let a cycling run go on forever.
-- **Should a killed sweep's solvers get time to clean up?** They get SIGKILL, so a wrapper can't cancel a job on a cluster, and the next sweep doesn't count that job's license. They could get SIGTERM and `--grace`, but a second Ctrl-C would then leave them running for a while.
 
 ## Rules that must always hold
 1. Only a settled case seeds another.
 2. Every result lists its exact chain of seeds, back to a cold start.
 3. Answers that disagree beyond the tolerance are both kept, and never averaged.
-4. No more solvers run than there are licenses, and a stopped run holds its license until it has really exited.
+4. No more solvers run than there are licenses, and a stopped run holds its license until it has really exited, even if its sweep was killed.
 5. A run that was stopped, crashed or didn't converge is never taken for a result.
 6. A sweep comes to an end, and every case then has an answer or is reported as unsolved.
 7. An interruption loses no result that was recorded.
@@ -29,11 +28,11 @@
 - Answers beyond `--branches` are kept and reported, but seed nothing.
 - A check that never settles isn't a disagreement. Its runs are in runs.csv and the case's ancestry.
 - A hopeless history fails a run even if it recovers before it can be stopped. A residual that's NaN, infinite, negative or unreadable is hopeless even in the warm-up.
-- A run has no time limit unless one is given. Processes that a solver leaves behind get `--grace` to exit, and are then killed.
+- A run has no time limit unless one is given. Processes that a solver leaves behind get `--grace` to exit. Any that are left then fail the run, and get SIGTERM and `--grace` again before they're killed.
 - A later sweep repeats interrupted runs, crashes and malformed output by itself. It repeats a run that diverged, stalled, ran out of time or didn't converge only with `--retry`. It repeats no step that halfway cases have got past.
 - Once a folder has a result, a sweep there has to give the same `--solver`, spelled the same, and the same `--residual`. Only one sweep uses a folder at a time, and sweeps in different folders don't share their count of licenses.
 - If the solver can't be started, a seed's folder is missing, or a run's log can't be written, that run is given up and nothing more is started. The other runs finish, and the command exits with 1.
 - A solver's standard output is a pipe, so one that prints a lot has to wait while the sweep is suspended, as by Ctrl-Z.
 - A run whose solver exits within 10 ms before the sweep is signaled counts as interrupted, whatever its exit code, since a batch system signals both.
-- A second Ctrl-C kills the command and its solvers at once. The next sweep waits until those are gone, by a lock that each solver inherits as descriptor 3.
+- A sweep waits for a killed sweep's solvers by a lock that each inherits as descriptor 3. They get the killed sweep's `--grace`, counted afresh from its end, and what they print on standard output from then on is lost.
 - The CSV files are written when a sweep ends. `report` uses the latest sweep's grid and tolerances.

@@ -32,7 +32,13 @@ pub type Behaviors = List<Behavior> where 1 <= it.size <= 5
 pub data Seen { speed: Text, angle: Text, chain: Text, answer: Levels? = none }
 
 pub shared port Witness = Testimony {
-  begin_sweep, check_out, check_in, lose_power, in_use, in_use_by_latest_sweep, runs,
+  begin_sweep,
+  check_out,
+  check_in,
+  lose_power,
+  in_use,
+  in_use_by_latest_sweep,
+  runs,
 }
 
 pub data Testimony {

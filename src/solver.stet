@@ -176,6 +176,9 @@ fn Solver.start(self, study: Study, id: RunId, attempt: Attempt) -> exec.Child {
     extra_fds: [inherited.id()],
     // A solver is usually a script, and hasn't exited until all that it started has.
     group: :tree(@grace),
+    // Even if this program is killed, a solver gets its time to cancel a job on a cluster.
+    parent_death_signal: :term,
+    ends_group: :after(@grace),
   }
 
   match exec.start(@command(words), options) {

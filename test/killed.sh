@@ -39,7 +39,7 @@ await() {
 # A shell's background jobs would otherwise ignore Ctrl-C.
 start_sweep() {
   env --default-signal=INT "$PROGRAM" run wing --solver ../solver --speeds 1 --angles 0 \
-    --time-limit 1m > out 2> err &
+    --time-limit 1m "$@" > out 2> err &
   sweep=$!
 }
 
@@ -79,3 +79,10 @@ expect_clean_up 137 KILL
 expect_clean_up 130 INT INT
 expect_clean_up 137 TERM KILL
 expect_clean_up 142 ALRM  # The sweep has no handler for this one.
+
+# A solver that never finishes canceling is killed after --grace, and not before.
+mkdir stubborn && cd stubborn
+start_sweep --grace 4s
+end_sweep 137 KILL
+if flock -w 1 wing/logs/0.lock true; then echo "the solver was killed too soon"; exit 1; fi
+flock -w 15 wing/logs/0.lock true

@@ -26,6 +26,9 @@ case $2 in
   5) # It works only after the first sweep has been killed.
     if [ ! -e killed ]; then setsid sleep 100 & wait; fi
     printf 'residual 0\nlift 1\ndrag 1\n' ;;
+  6) # The script succeeds, and so does its helper once it's told to stop.
+    (trap 'sleep 0.2; exit 0' TERM; sleep 100 & wait) &
+    printf 'residual 0\nlift 1\ndrag 1\n' ;;
 esac
 END
 chmod +x solver
@@ -44,6 +47,10 @@ test -e cleaned-up
 sweep 3 stubborn --angles 1:4:1 --grace 1s
 test "$(grep -c ',diverged,' stubborn/runs.csv)" = 3
 grep -q ',left processes running,' stubborn/runs.csv
+flock -n seat true
+
+sweep 3 obliging --angles 6 --grace 1s
+grep -q ',left processes running,' obliging/runs.csv
 flock -n seat true
 
 "$PROGRAM" run crashed --solver ./solver --speeds 1 --angles 5 > out 2> err &
