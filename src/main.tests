@@ -245,3 +245,36 @@ test "a case's ancestry shows its failures, and each step to its answer" {
     expect run_command("ancestry wing 7,7").stdout == "Nothing has been run at 7,7.\n"
   })
 }
+
+// Sweeps one case with a solver that prints `output` and exits with 0.
+fn solve_printing(output: Str, options: Str = "") -> CommandResult {
+  Exec.register_once("cfd", exec.Script { steps: [:stdout(output)] })
+  solve("--speeds 0.4 --angles 0 {options}")
+}
+
+const answer = "lift 1\ndrag 0.1\n"
+
+fn failed_with(outcome: Str) -> CommandResult {
+  stdout = """
+    Lift
+    angle\\speed  0.4
+    0
+
+    Drag
+    angle\\speed  0.4
+    0
+
+    Unsolved (speed,angle): 0.4,0
+    Solved 0 of 1 case in 1 run, with 0 disagreements.
+
+    """
+  CommandResult { exit_code: 3, stdout, stderr: "run 0 at 0.4,0 from a cold start {outcome}\n" }
+}
+
+test "a residual line with more words or fewer fails its run" {
+  output =
+    each("residual 1e-7\n{answer}residual nan at step 4\n", "residual\nresidual 1e-7\n{answer}")
+  with_licenses(0, () => {
+    expect solve_printing(output) == failed_with("printed a negative or unreadable residual")
+  })
+}
