@@ -41,7 +41,8 @@ pub type Monitor {
       and @drag == final_value(@lines, "drag", @criteria.target)
   }
 
-  // A residual that's NaN, infinite, negative or unreadable is hopeless, even in the warm-up.
+  // A line that begins with the word `residual` is hopeless, even in the warm-up, unless the rest
+  // of it is one finite number that isn't negative.
   claim every line in @lines {
     if has_bad_residual(line) { @hopeless is not none }
   }
@@ -64,9 +65,14 @@ spec fn value_in(line: [u8], name: Str) -> [u8]? {
 
 spec fn residual_in(line: [u8]) -> F64? { (try value_in(line, "residual")).to_float() }
 
+spec fn is_residual_line(line: [u8]) -> Bool {
+  if line.size > Size.max_items() { return false }  // No real line is that long.
+  words = line.word_list()
+  words.size > 0 and words[0] == "residual"
+}
+
 spec fn has_bad_residual(line: [u8]) -> Bool {
-  value_in(line, "residual") is not none
-    and not (residual_in(line) is some(residual) and residual >= 0.0)
+  is_residual_line(line) and not (residual_in(line) is some(residual) and residual >= 0.0)
 }
 
 spec fn last_residual(lines: [List<u8>]) -> F64? {
