@@ -4,7 +4,6 @@
 - **How is the solver called?** The spec doesn't say. It gets a speed, an angle and two folders, and prints its residuals, lift and drag. A real solver will need a short wrapper script.
 - **What is an "approach"?** It's taken to be the solved neighbor that a run started from, as when a wing is pitched up to an angle or brought down to it. Every case is approached from every side unless the user asks for less, which costs about four runs a case.
 - **Is the tolerance absolute or relative?** It's absolute, since lift passes through zero, and lift and drag each have their own.
-- **Should a line that's nearly right fail a run?** A bare `residual`, or `residual nan at step 4`, is ignored, and the run can still settle. Refusing them would catch a faulty wrapper, but also chatter such as `residual norms follow`.
 - **Should failures outlast a change of solver?** In a folder with no result yet, a sweep with a mended wrapper, or another `--solver` or `--residual`, still needs `--retry`. A solver that printed no residual at all counts as not converged. Those runs could be repeated unasked.
 - **Should solved cases that are off the grid be seeds?** They aren't, so a sweep of angles 13 and 14 starts cold even if 12 was solved in that folder. List 12 too to start from it.
 - **Is a run that's recovering from a spike stalled?** Progress is measured from before the spike, so it's stopped unless it gets back there within `--patience`, even if it's falling steadily. Measuring from the spike would let a cycling run go on forever.
@@ -17,6 +16,7 @@
 5. A run that was stopped, crashed or didn't converge is never taken for a result.
 6. A sweep comes to an end, and every case then has an answer or is reported as unsolved.
 7. An interruption loses no result that was recorded.
+8. A run with a residual line that can't be read is never a result.
 
 ## Other rules
 - Speeds, angles, lift and drag have nine decimal places, and lie within about 9 billion of zero. The solver's lift and drag are rounded to fit, and count only if no unconverged residual follows them.

@@ -114,6 +114,7 @@ pub fn Monitor.read(edit self, line: [u8]) {
       if residual > @criteria.target { (@lift, @drag) = (none, none) }
       if @steps > @criteria.warm_up { @hopeless = @judge(residual) }
     }
+    ["residual", ..] => @hopeless = :bad_residual
     ["lift", value] => @lift = read_coefficient(value)
     ["drag", value] => @drag = read_coefficient(value)
     else => {}

@@ -55,6 +55,17 @@ test "a logarithm or an overflowed field isn't a residual" {
   expect after(history(each("-2.5", "******"))).outcome(:clean) == :failed(:bad_residual)
 }
 
+test "a residual line has just its number, even in the warm-up" {
+  line = each("residual", " residual\t", "residual 0.1 at step 4", "residual norms follow")
+  monitor = after("{line}\n{history("1e-7")}", warm_up: each(0, 5))
+  expect monitor.outcome(:clean) == :failed(:bad_residual)
+}
+
+test "other lines with more words or fewer are ignored" {
+  line = each("residuals follow", "residual: nan", "Residual nan", "lift", "drag 7 at step 4", "")
+  expect after("{history("1e-7")}\n{line}\n").outcome(:clean) == settled
+}
+
 test "lift and drag have to be final, and be numbers" {
   output = each(
     "residual 0\nlift 1",
@@ -115,7 +126,7 @@ test "a history is hopeless just when the plain rules say so" (
 test "a line is read whatever space is around its words, and whatever bytes are in others" {
   var monitor = Monitor(criteria)
   for line in [" residual\t0 ", "lift   0.5\r", "\tdrag 0.01"] { monitor.read(line) }
-  monitor.read(concat(["residual at 20", [u8(0xb0)], " is next"]))
+  monitor.read(concat(["the residual at 20", [u8(0xb0)], " is next"]))
   expect monitor.outcome(:clean) == settled
 
   monitor.read(concat(["lift 0.5", [u8(0xb0)]]))
