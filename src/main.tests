@@ -254,6 +254,21 @@ fn solve_printing(output: Str, options: Str = "") -> CommandResult {
 
 const answer = "lift 1\ndrag 0.1\n"
 
+fn settled_in(runs: Str) -> Text {
+  """
+    Lift
+    angle\\speed  0.4
+    0            1
+
+    Drag
+    angle\\speed  0.4
+    0            0.1
+
+    Solved 1 of 1 case in {runs}, with 0 disagreements.
+
+    """
+}
+
 fn failed_with(outcome: Str) -> CommandResult {
   stdout = """
     Lift
@@ -276,5 +291,38 @@ test "a residual line with more words or fewer fails its run" {
     each("residual 1e-7\n{answer}residual nan at step 4\n", "residual\nresidual 1e-7\n{answer}")
   with_licenses(0, () => {
     expect solve_printing(output) == failed_with("printed a negative or unreadable residual")
+  })
+}
+
+test "a run that's falling steadily after its flow readjusts goes on to settle" {
+  var output = "", residual = 1e-4, step = 0
+  while residual > 1e-7 {
+    output.add("residual {residual}\n")
+    residual *= if step < 30 { 1.2 } else { 0.985 }
+    step += 1
+  }
+
+  with_licenses(0, () => {
+    result = solve_printing(output + answer)
+    expect result.exit_code == 0 and result.stdout == settled_in("1 run")
+  })
+}
+
+fn solve_impatiently(residuals: Str) -> CommandResult {
+  output = residuals.words().map(value => "residual {value}\n").join("") + answer
+  solve_printing(output, "--warm-up 0 --patience 3")
+}
+
+test "a run is spared again once it has reached a new low" {
+  with_licenses(0, () => {
+    result = solve_impatiently("1 8 6 4 0.5 9 7 5 1e-7")
+    expect result.exit_code == 0 and result.stdout == settled_in("1 run")
+  })
+}
+
+test "a run isn't spared twice with no new low, nor for a fall of under 1%" {
+  residuals = each("1 8 6 4 3 9 7 5 1e-7", "1 2 4 3.97 1e-7")
+  with_licenses(0, () => {
+    expect solve_impatiently(residuals) == failed_with("stalled")
   })
 }
