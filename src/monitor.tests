@@ -89,38 +89,93 @@ test "no output can crash the monitor" (lines: List<(Bool, List<u8>)>) {
   expect monitor.outcome(:clean) is :failed(_)  // It has no drag.
 }
 
-// The residuals are powers of two, so that each is exact, and any fall is more than 1%.
 type Power = Int where -6 <= it <= 4
 type Few = Int where 0 <= it <= 4
 
-// The rules for a hopeless history, which look at the whole of it afresh at each step.
+// A residual is a power of two, less some steps of 0.6%, so that falls lie on both sides of 1%.
+data Drawn { power: Power, nudges: Few }
+
+fn Drawn.residual(self) -> F64 { F64(2).powi(@power) * F64(0.994).powi(@nudges) }
+
+fn after_residuals(residuals: [F64], rules: Criteria) -> Monitor {
+  var monitor = Monitor(rules)
+  for residual in residuals { monitor.read("residual {residual}") }
+  monitor
+}
+
+fn is_well_below(residual: F64, other: F64) -> Bool { residual < other * 0.99 }
+
+// The rules for a hopeless history, which look back over the whole of it at each step.
 fn plain_verdict(residuals: [F64], rules: Criteria) -> Failure? {
   judged = residuals[min(rules.warm_up, residuals.size)..]
+  var progress_at = 0, spared_at: Int? = none
   for step, residual in judged {
     if judged[..step].any(earlier => residual > max(earlier, rules.target) * rules.blow_up) {
       return :diverged
     }
 
-    progress = List.filled_by(step + 1, at => at).filter(at => {
-      judged[at] <= rules.target or judged[..at].all(earlier => judged[at] < earlier)
-    })
+    if residual <= rules.target or is_well_below(residual, judged[progress_at]) {
+      progress_at = step
+    }
 
-    if progress.all(at => step - at >= rules.patience) { return :stalled }
+    if step - progress_at < rules.patience { continue }
+    if not judged[progress_at..step].any(high => is_well_below(residual, high)) { return :stalled }
+    if spared_at is some(at) {
+      (then, since) = (judged[..at + 1], judged[at + 1..step + 1])
+      if not since.any(low => then.all(earlier => is_well_below(low, earlier))) { return :stalled }
+    }
+
+    (progress_at, spared_at) = (step, step)
   }
 
   none
 }
 
 test "a history is hopeless just when the plain rules say so" (
-  powers: List<Power>,
+  drawn: List<Drawn>,
   patience: Few,
   warm_up: Few,
 ) {
-  rules = Criteria { target: 0.03125, blow_up: 16.0, patience: patience + 1, warm_up }
-  residuals = powers.map(power => F64(2).powi(power))
-  var monitor = Monitor(rules)
-  for residual in residuals { monitor.read("residual {residual}") }
-  expect monitor.hopeless == plain_verdict(residuals, rules)
+  // Under the second pair, no run converges or diverges, so more of them are spared.
+  (target, blow_up) = each((0.03125, 16.0), (1e-6, 1e4))
+  rules = Criteria { target, blow_up, patience: patience + 1, warm_up }
+  residuals = drawn.map(value => value.residual())
+  expect after_residuals(residuals, rules).hopeless == plain_verdict(residuals, rules)
+}
+
+type Steps = Int where 0 <= it <= 30
+type Percent = Int where 2 <= it <= 20
+
+test "a run that turns in time, and then falls at every step, isn't stopped" (
+  rises: Steps,
+  rise: Percent,
+  fall: Percent,
+  slack: Steps,
+  warm_up: Few,
+) {
+  var residuals: List<F64> = [], residual = 1e-4
+  while residual > 1e-7 {
+    residuals.push(residual)
+    residual *= F64(if residuals.size <= rises { 100 + rise } else { 100 - fall }) / 100.0
+  }
+
+  rules = Criteria { ..criteria, patience: rises + 1 + slack, warm_up }
+  expect after_residuals(residuals, rules).hopeless is none
+}
+
+type Cycle = List<Drawn> where 1 <= it.size <= 6
+
+test "a run that keeps cycling is stopped in the end, whatever came before" (
+  start: List<Drawn>,
+  cycle: Cycle,
+  patience: Few,
+  warm_up: Few,
+) {
+  var residuals = start.map(value => value.residual())
+  for _ in 0..30 { residuals += cycle.map(value => value.residual()) }
+
+  rules = Criteria { ..criteria, blow_up: 1e4, patience: patience + 1, warm_up }
+  expect after_residuals(residuals, rules).hopeless == :stalled
 }
 
 test "a line is read whatever space is around its words, and whatever bytes are in others" {
