@@ -6,7 +6,6 @@
 - **Is the tolerance absolute or relative?** It's absolute, since lift passes through zero, and lift and drag each have their own.
 - **Should failures outlast a change of solver?** In a folder with no result yet, a sweep with a mended wrapper, or another `--solver` or `--residual`, still needs `--retry`. A solver that printed no residual at all counts as not converged. Those runs could be repeated unasked.
 - **Should solved cases that are off the grid be seeds?** They aren't, so a sweep of angles 13 and 14 starts cold even if 12 was solved in that folder. List 12 too to start from it.
-- **Is a run that's recovering from a spike stalled?** Progress is measured from before the spike, so it's stopped unless it gets back there within `--patience`, even if it's falling steadily. Measuring from the spike would let a cycling run go on forever.
 
 ## Rules that must always hold
 1. Only a settled case seeds another.
@@ -17,6 +16,7 @@
 6. A sweep comes to an end, and every case then has an answer or is reported as unsolved.
 7. An interruption loses no result that was recorded.
 8. A run with a residual line that can't be read is never a result.
+9. A run that keeps cycling through the same unconverged residuals is stopped in the end.
 
 ## Other rules
 - Speeds, angles, lift and drag have nine decimal places, and lie within about 9 billion of zero. The solver's lift and drag are rounded to fit, and count only if no unconverged residual follows them.
@@ -27,6 +27,7 @@
 - A difference of exactly the tolerance is agreement. Where all of a case's answers agree, its cell has the first to settle.
 - Answers beyond `--branches` are kept and reported, but seed nothing.
 - A check that never settles isn't a disagreement. Its runs are in runs.csv and the case's ancestry.
+- A residual is progress if it has converged, or is over 1% below the last that was progress. After `--patience` residuals with none, a run has stalled, unless its residual is over 1% below its highest since its last progress. Then it's spared, and that residual counts as progress. It isn't spared again until it has come over 1% below the lowest residual that it had when it was last spared. Residuals in the warm-up count for none of this.
 - A hopeless history fails a run even if it recovers before it can be stopped. A residual that's NaN, infinite, negative or unreadable is hopeless even in the warm-up.
 - A run has no time limit unless one is given. Processes that a solver leaves behind get `--grace` to exit. Any that are left then fail the run, and get SIGTERM and `--grace` again before they're killed.
 - A later sweep repeats interrupted runs, crashes and malformed output by itself. It repeats a run that diverged, stalled, ran out of time or didn't converge only with `--retry`. It repeats no step that halfway cases have got past.

@@ -8,13 +8,13 @@ pub data Criteria {
   target: F64,
   // A run has diverged once its residual is over this many times its lowest.
   blow_up: F64,
-  // A run has stalled after this many residuals with no progress.
+  // A run has stalled after this many residuals with no progress, unless it's recovering.
   patience: Int,
   // This many residuals aren't judged, since the error often rises as a seed's flow readjusts.
   warm_up: Size,
 }
 
-// A residual counts as progress if it's below this share of the last one that did.
+// A residual has only fallen if it's below this share of an earlier one.
 const progress_ratio = 0.99
 
 // How a solver ended: by itself with exit code 0, in some way that fails the run, or because the
@@ -26,8 +26,11 @@ pub type Monitor {
   steps: Int = 0,
   latest: F64? = none,
   lowest: F64 = F64.infinity(),
+  // The last residual that counted as progress.
   milestone: F64 = F64.infinity(),
   milestone_step: Int = 0,
+  highest_since_milestone: F64 = 0.0,
+  lowest_when_spared: F64 = F64.infinity(),
   lift: Number? = none,
   drag: Number? = none,
   pub readonly hopeless: Failure? = none,
@@ -138,12 +141,22 @@ fn read_coefficient(word: [u8]) -> Number? {
 fn Monitor.judge(edit self, residual: F64) -> Failure? {
   if residual > max(@lowest, @criteria.target) * @criteria.blow_up { return :diverged }
   @lowest = min(@lowest, residual)
-  if residual <= @criteria.target or residual < @milestone * progress_ratio {
-    (@milestone, @milestone_step) = (residual, @steps)
+  @highest_since_milestone = max(@highest_since_milestone, residual)
+  has_progressed = residual <= @criteria.target or has_fallen(@milestone, residual)
+  if not has_progressed {
+    if @steps - @milestone_step < @criteria.patience { return none }
+
+    // A run that's recovering is spared, but only once for each new low, so that a cycle ends.
+    is_recovering = has_fallen(@highest_since_milestone, residual)
+    if not (is_recovering and has_fallen(@lowest_when_spared, @lowest)) { return :stalled }
+    @lowest_when_spared = @lowest
   }
 
-  if @steps - @milestone_step >= @criteria.patience { :stalled } else { none }
+  (@milestone, @milestone_step, @highest_since_milestone) = (residual, @steps, residual)
+  none
 }
+
+fn has_fallen(from: F64, to: F64) -> Bool { to < from * progress_ratio }
 
 // Judges a run that has ended, and whose output has all been read.
 pub fn Monitor.outcome(self, ending: Ending) -> Outcome {
