@@ -326,3 +326,15 @@ test "a run isn't spared twice with no new low, nor for a fall of under 1%" {
     expect solve_impatiently(residuals) == failed_with("stalled")
   })
 }
+
+test "a wrapper that printed no residual is run again once it's mended, with no --retry" {
+  with_licenses(0, () => {
+    first = solve_printing("Residual: 1e-7\n{answer}")
+    expect solve_printing("residual 1e-7\n{answer}") == CommandResult {
+      stdout: settled_in("2 runs"),
+      stderr: "run 1 at 0.4,0 from a cold start settled\n",
+    }
+
+    expect first == failed_with("printed no residual")
+  })
+}
