@@ -171,6 +171,12 @@ pub fn Monitor.outcome(self, ending: Ending) -> Outcome {
       and final_drag is not none)
   claim if result is :settled(answer) { final_lift == answer.lift and final_drag == answer.drag }
 
+  // A run that came to a clean end is only held against its case if it said it hadn't converged.
+  claim if ending is :clean and @hopeless is none and result is :failed(failure) {
+    failure.is_due_to_case()
+      == (last_residual(@lines) is some(residual) and residual > @criteria.target)
+  }
+
   if @hopeless is some(failure) { return :failed(failure) }
   match ending {
     :failed(failure) => :failed(failure)
