@@ -4,7 +4,7 @@
 - **How is the solver called?** The spec doesn't say. It gets a speed, an angle and two folders, and prints its residuals, lift and drag. A real solver will need a short wrapper script.
 - **What is an "approach"?** It's taken to be the solved neighbor that a run started from, as when a wing is pitched up to an angle or brought down to it. Every case is approached from every side unless the user asks for less, which costs about four runs a case.
 - **Is the tolerance absolute or relative?** It's absolute, since lift passes through zero, and lift and drag each have their own.
-- **Should failures outlast a change of solver?** In a folder with no result yet, a sweep with a mended wrapper, or another `--solver` or `--residual`, still needs `--retry`. A solver that printed no residual at all counts as not converged. Those runs could be repeated unasked.
+- **Should failures outlast a change of solver?** In a folder with no result yet, a sweep with a mended wrapper, or another `--solver` or `--residual`, still needs `--retry`. Those runs could be repeated unasked.
 - **Should solved cases that are off the grid be seeds?** They aren't, so a sweep of angles 13 and 14 starts cold even if 12 was solved in that folder. List 12 too to start from it.
 
 ## Rules that must always hold
@@ -30,7 +30,7 @@
 - A residual is progress if it has converged, or is over 1% below the last that was progress. After `--patience` residuals with none, a run has stalled, unless its residual is over 1% below its highest since its last progress. Then it's spared, and that residual counts as progress. It isn't spared again until it has come over 1% below the lowest residual that it had when it was last spared. Residuals in the warm-up count for none of this.
 - A hopeless history fails a run even if it recovers before it can be stopped. A residual that's NaN, infinite, negative or unreadable is hopeless even in the warm-up.
 - A run has no time limit unless one is given. Processes that a solver leaves behind get `--grace` to exit. Any that are left then fail the run, and get SIGTERM and `--grace` again before they're killed.
-- A later sweep repeats interrupted runs, crashes and malformed output by itself. It repeats a run that diverged, stalled, ran out of time or didn't converge only with `--retry`. It repeats no step that halfway cases have got past.
+- A later sweep repeats interrupted runs, crashes and malformed output by itself. That includes a run that "printed no residual", though one that an older version recorded as not converged stays so, and one that also crashed or left processes running is reported for that. It repeats a run that diverged, stalled, ran out of time or didn't converge only with `--retry`. It repeats no step that halfway cases have got past.
 - Once a folder has a result, a sweep there has to give the same `--solver`, spelled the same, and the same `--residual`. Only one sweep uses a folder at a time, and sweeps in different folders don't share their count of licenses.
 - If the solver can't be started, a seed's folder is missing, or a run's log can't be written, that run is given up and nothing more is started. The other runs finish, and the command exits with 1.
 - A solver's standard output is a pipe, so one that prints a lot has to wait while the sweep is suspended, as by Ctrl-Z.

@@ -66,6 +66,7 @@ test "a later sweep repeats a crash or bad output by itself, and other failures 
     (Failure.left_processes, true),
     (Failure.bad_residual, true),
     (Failure.no_answer, true),
+    (Failure.no_residual, true),
     (Failure.diverged, false),
     (Failure.stalled, false),
     (Failure.timed_out, false),

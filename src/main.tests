@@ -338,3 +338,20 @@ test "a wrapper that printed no residual is run again once it's mended, with no 
     expect first == failed_with("printed no residual")
   })
 }
+
+test "an older journal keeps its outcomes, even for a run that printed no residual" {
+  with_licenses(0, () => {
+    write_file("wing/logs/0.out", "Residual: 1e-7\n{answer}")
+    write_file(
+      "wing/journal.jsonl",
+      [
+        `{"event":"started","run":0,"attempt":{"point":"0.4,0"}}`,
+        `{"event":"ended","run":0,"outcome":{"failed":"not_converged"}}`,
+        "",
+      ].join("\n"),
+    )
+    expect solve("--speeds 0.4 --angles 0").exit_code == 3
+    expect run_command("ancestry wing 0.4,0").stdout
+      == "Run 0, from a cold start, ended without converging.\n"
+  })
+}

@@ -182,7 +182,8 @@ pub fn Monitor.outcome(self, ending: Ending) -> Outcome {
     :failed(failure) => :failed(failure)
     :interrupted => :interrupted
     :clean => {
-      has_converged = @latest is some(residual) and residual <= @criteria.target
+      residual = @latest else return :failed(:no_residual)
+      has_converged = residual <= @criteria.target
       if not has_converged { return :failed(:not_converged) }
       (some(lift), some(drag)) = (@lift, @drag) else return :failed(:no_answer)
       :settled(Answer { lift, drag })

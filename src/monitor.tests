@@ -24,7 +24,15 @@ test "a converged run isn't settled if it then crashes or is stopped" {
 }
 
 test "it's the last residual that has to meet the target" {
-  expect after(history(each("", "1 0.1", "1 1e-7 1e-5"))).outcome(:clean) == :failed(:not_converged)
+  expect after(history(each("1 0.1", "1 1e-7 1e-5"))).outcome(:clean) == :failed(:not_converged)
+  expect after(history("1"), warm_up: 2).outcome(:clean) == :failed(:not_converged)
+}
+
+test "a run with no residual is said to have none, unless it crashed or was stopped" {
+  monitor = after(each("", history("")))
+  expect monitor.outcome(:clean) == :failed(:no_residual)
+  expect monitor.outcome(:failed(:exited(1))) == :failed(:exited(1))
+  expect monitor.outcome(:interrupted) == :interrupted
 }
 
 test "a run that blows up is hopeless, even if it would have recovered" {

@@ -14,12 +14,13 @@ pub type Failure =
   | left_processes
   | not_converged
   | no_answer
+  | no_residual
 
 // A crash may come from the machine or the license server, and bad output from the solver's script.
 pub fn Failure.is_due_to_case(self) -> Bool {
   match self {
     :diverged | :stalled | :timed_out | :not_converged => true
-    :exited(_) | :killed(_) | :left_processes | :bad_residual | :no_answer => false
+    :exited(_) | :killed(_) | :left_processes | :bad_residual | :no_answer | :no_residual => false
   }
 }
 
@@ -34,6 +35,7 @@ pub fn Failure.describe(self) -> Text {
     :left_processes => "left processes running"
     :not_converged => "ended without converging"
     :no_answer => "gave no final lift and drag"
+    :no_residual => "printed no residual"
   }
 }
 
