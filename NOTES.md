@@ -1,11 +1,7 @@
 # Notes
 
 ## Open questions
-- **How is the solver called?** The spec doesn't say. It gets a speed, an angle and two folders, and prints its residuals, lift and drag. A real solver will need a short wrapper script.
-- **What is an "approach"?** It's taken to be the solved neighbor that a run started from, as when a wing is pitched up to an angle or brought down to it. Every case is approached from every side unless the user asks for less, which costs about four runs a case.
-- **Is the tolerance absolute or relative?** It's absolute, since lift passes through zero, and lift and drag each have their own.
-- **Should failures outlast a change of solver?** In a folder with no result yet, a sweep with a mended wrapper, or another `--solver` or `--residual`, still needs `--retry`. Those runs could be repeated unasked.
-- **Should solved cases that are off the grid be seeds?** They aren't, so a sweep of angles 13 and 14 starts cold even if 12 was solved in that folder. List 12 too to start from it.
+None.
 
 ## Rules that must always hold
 1. Only a settled case seeds another.
@@ -21,16 +17,17 @@
 ## Other rules
 - Speeds, angles, lift and drag have nine decimal places, and lie within about 9 billion of zero. The solver's lift and drag are rounded to fit, and count only if no unconverged residual follows them.
 - One range has at most 1,000 steps, to catch a typo, but an axis may list any number of ranges. There are at most 1,000 licenses.
+- An approach is the solved neighbor that a run started from, as when a wing is pitched up to an angle or brought down to it.
 - A step changes the speed or the angle, and never both. Empty cells get licenses before checks do.
-- A halfway case seeds only the steps across its own gap.
+- A halfway case seeds only the steps across its own gap. No other solved case that's off the grid is a seed, so a sweep of angles 13 and 14 starts cold even if 12 was solved in that folder. List 12 too to start from it.
 - Once the table stops growing, each case that's still unsolved gets one cold start, and the table grows on from any that settles.
-- A difference of exactly the tolerance is agreement. Where all of a case's answers agree, its cell has the first to settle.
+- Tolerances are absolute, and lift and drag each have their own. A difference of exactly the tolerance is agreement. Where all of a case's answers agree, its cell has the first to settle.
 - Answers beyond `--branches` are kept and reported, but seed nothing.
 - A check that never settles isn't a disagreement. Its runs are in runs.csv and the case's ancestry.
 - A residual is progress if it has converged, or is over 1% below the last that was progress. After `--patience` residuals with none, a run has stalled, unless its residual is over 1% below its highest since its last progress. Then it's spared, and that residual counts as progress. It isn't spared again until it has come over 1% below the lowest residual that it had when it was last spared. Residuals in the warm-up count for none of this.
 - A hopeless history fails a run even if it recovers before it can be stopped. A residual that's NaN, infinite, negative or unreadable is hopeless even in the warm-up.
 - A run has no time limit unless one is given. Processes that a solver leaves behind get `--grace` to exit. Any that are left then fail the run, and get SIGTERM and `--grace` again before they're killed.
-- A later sweep repeats interrupted runs, crashes and malformed output by itself. That includes a run that "printed no residual", though one that an older version recorded as not converged stays so, and one that also crashed or left processes running is reported for that. It repeats a run that diverged, stalled, ran out of time or didn't converge only with `--retry`. It repeats no step that halfway cases have got past.
+- A later sweep repeats interrupted runs, crashes and malformed output by itself. That includes a run that "printed no residual", though one that an older version recorded as not converged stays so, and one that also crashed or left processes running is reported for that. It repeats a run that diverged, stalled, ran out of time or didn't converge only with `--retry`, even after the wrapper, `--solver` or `--residual` has changed. It repeats no step that halfway cases have got past.
 - Once a folder has a result, a sweep there has to give the same `--solver`, spelled the same, and the same `--residual`. Only one sweep uses a folder at a time, and sweeps in different folders don't share their count of licenses.
 - If the solver can't be started, a seed's folder is missing, or a run's log can't be written, that run is given up and nothing more is started. The other runs finish, and the command exits with 1.
 - A solver's standard output is a pipe, so one that prints a lot has to wait while the sweep is suspended, as by Ctrl-Z.
