@@ -174,7 +174,7 @@ pub fn Monitor.outcome(self, ending: Ending) -> Outcome {
   // A run that came to a clean end is only held against its case if it said it hadn't converged.
   claim if ending is :clean and @hopeless is none and result is :failed(failure) {
     failure.is_due_to_case()
-      == (last_residual(@lines) is some(residual) and residual > @criteria.target)
+      == (last_residual(@lines) is some(residual) and not (residual <= @criteria.target))
   }
 
   if @hopeless is some(failure) { return :failed(failure) }
