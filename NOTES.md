@@ -1,18 +1,22 @@
 # Notes
 
 ## Open questions
-None.
+1. `--retry` can repeat a marked run, so after a `restore` one step may have two runs. If one of them is marked and the other stands, should the step count as diverged? For now it doesn't: it has an answer, so it's neither halved nor repeated.
+2. The journal and the four CSV files can't all change in one instant. So `withdraw` and `restore` empty the CSV files, make the change in the journal, and then write them. One that's killed or fails on the way may leave some empty until the next `withdraw`, `restore` or sweep. Is that better than a table that still shows a withdrawn answer? For now it's taken to be.
 
 ## Rules that must always hold
 1. Only a settled case seeds another.
 2. Every result lists its exact chain of seeds, back to a cold start.
-3. Answers that disagree beyond the tolerance are both kept, and never averaged.
+3. Answers that disagree beyond the tolerance are both kept, unless one is withdrawn, and never averaged.
 4. No more solvers run than there are licenses, and a stopped run holds its license until it has really exited, even if its sweep was killed.
 5. A run that was stopped, crashed or didn't converge is never taken for a result.
 6. A sweep comes to an end, and every case then has an answer or is reported as unsolved.
 7. An interruption loses no result that was recorded.
 8. A run with a residual line that can't be read is never a result.
 9. A run that keeps cycling through the same unconverged residuals is stopped in the end.
+10. While a run is marked, no answer with it in its chain is in a table or seeds a new run.
+11. Withdrawing loses nothing: marking an unmarked run and restoring it at once gives back exactly the same results and chains.
+12. A withdrawal or a restoration survives a kill or a power cut once it's printed, and is never half made.
 
 ## Other rules
 - Speeds, angles, lift and drag have nine decimal places, and lie within about 9 billion of zero. The solver's lift and drag are rounded to fit, and count only if no unconverged residual follows them.
@@ -22,15 +26,19 @@ None.
 - A halfway case seeds only the steps across its own gap. No other solved case that's off the grid is a seed, so a sweep of angles 13 and 14 starts cold even if 12 was solved in that folder. List 12 too to start from it.
 - Once the table stops growing, each case that's still unsolved gets one cold start, and the table grows on from any that settles.
 - Tolerances are absolute, and lift and drag each have their own. A difference of exactly the tolerance is agreement. Where all of a case's answers agree, its cell has the first to settle.
-- Answers beyond `--branches` are kept and reported, but seed nothing.
+- Answers beyond `--branches` are kept and reported, but seed nothing. Withdrawn answers take no place there, so one that only agreed with a withdrawn answer may seed.
+- A settled run is withdrawn while it, or any run in its chain, is marked, and otherwise it stands. Only a settled run can be marked, even one that's already withdrawn, and marking it again replaces its reason. Restored runs come back in the order that they first settled.
+- A marked run's step or cold start counts as diverged, unless another run of it stands. Other withdrawn runs count against no case.
+- A reason is kept as it's typed. It can't be blank, or have a control character, which is one in Unicode's category Cc. One that looks like an option is given as `--reason=-x`.
+- A refused `withdraw` or `restore` changes no file, and neither does `--dry-run`. Neither command waits for a killed sweep's solvers, whose runs stay unfinished until the next sweep.
 - A check that never settles isn't a disagreement. Its runs are in runs.csv and the case's ancestry.
 - A residual is progress if it has converged, or is over 1% below the last that was progress. After `--patience` residuals with none, a run has stalled, unless its residual is over 1% below its highest since its last progress. Then it's spared, and that residual counts as progress. It isn't spared again until it has come over 1% below the lowest residual that it had when it was last spared. Residuals in the warm-up count for none of this.
 - A hopeless history fails a run even if it recovers before it can be stopped. A residual that's NaN, infinite, negative or unreadable is hopeless even in the warm-up.
 - A run has no time limit unless one is given. Processes that a solver leaves behind get `--grace` to exit. Any that are left then fail the run, and get SIGTERM and `--grace` again before they're killed.
 - A later sweep repeats interrupted runs, crashes and malformed output by itself. That includes a run that "printed no residual", though one that an older version recorded as not converged stays so, and one that also crashed or left processes running is reported for that. It repeats a run that diverged, stalled, ran out of time or didn't converge only with `--retry`, even after the wrapper, `--solver` or `--residual` has changed. It repeats no step that halfway cases have got past.
-- Once a folder has a result, a sweep there has to give the same `--solver`, spelled the same, and the same `--residual`. Only one sweep uses a folder at a time, and sweeps in different folders don't share their count of licenses.
+- Once a folder has a result, even a withdrawn one, a sweep there has to give the same `--solver`, spelled the same, and the same `--residual`. Only one sweep, `withdraw` or `restore` uses a folder at a time, and sweeps in different folders don't share their count of licenses.
 - If the solver can't be started, a seed's folder is missing, or a run's log can't be written, that run is given up and nothing more is started. The other runs finish, and the command exits with 1.
 - A solver's standard output is a pipe, so one that prints a lot has to wait while the sweep is suspended, as by Ctrl-Z.
 - A run whose solver exits within 10 ms before the sweep is signaled counts as interrupted, whatever its exit code, since a batch system signals both.
 - A sweep waits for a killed sweep's solvers by a lock that each inherits as descriptor 3. They get the killed sweep's `--grace`, counted afresh from its end, and what they print on standard output from then on is lost.
-- The CSV files are written when a sweep ends. `report` uses the latest sweep's grid and tolerances.
+- The CSV files are written when a sweep ends, and by `withdraw` and `restore`. Those two and `report` use the latest sweep's grid and tolerances.
