@@ -32,9 +32,9 @@ pub fn Gap.progress(
   halvings: Size,
   retries: Retries = Retries {},
 ) -> Progress {
-  require ledger.has_settled(@seed)
+  require ledger.stands(@seed)
   claim if result is :needs(attempt) { ledger.may_start(attempt) }
-  claim if result is :crossed(id) { ledger.has_settled(id) }
+  claim if result is :crossed(id) { ledger.stands(id) }
 
   attempt = Attempt { point: @target, seed: @seed }
   direct = step(ledger, attempt, retries)
@@ -46,9 +46,9 @@ pub fn Gap.progress(
 }
 
 fn Gap.progress_by_halves(self, ledger: Ledger, halvings: Size, retries: Retries) -> Progress {
-  require ledger.has_settled(@seed)
+  require ledger.stands(@seed)
   claim if result is :needs(attempt) { ledger.may_start(attempt) }
-  claim if result is :crossed(id) { ledger.has_settled(id) }
+  claim if result is :crossed(id) { ledger.stands(id) }
 
   if halvings == 0 { return :impassable }
   middle = halfway(ledger.point(@seed), @target) else return :impassable

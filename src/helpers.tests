@@ -1,7 +1,7 @@
 // Short ways to write the values that several modules' tests need.
 import ./answers { Answer }
 import ./grid { Axis, Grid, Number, Point }
-import ./ledger { Attempt, Ledger, RunId }
+import ./ledger { Attempt, Ledger, Reason, RunId }
 import ./outcomes { Outcome }
 
 pub fn at(speed: Number, angle: Number) -> Point { Point { speed, angle } }
@@ -17,8 +17,13 @@ pub fn lift_of(lift: Number) -> Outcome { :settled(Answer { lift, drag: 0.01 }) 
 
 pub fn add_run(edit ledger: Ledger, point: Point, seed: RunId?, outcome: Outcome) -> RunId {
   attempt = Attempt { point, seed }
-  if not ledger.may_start(attempt) { panic("the seed hasn't settled") }
+  if not ledger.may_start(attempt) { panic("the seed doesn't stand") }
   id = ledger.start(attempt)
   ledger.end(id, outcome)
   id
+}
+
+pub fn set_mark(edit ledger: Ledger, id: RunId, reason: Reason?) {
+  if not ledger.has_settled(id) { panic("the run hasn't settled") }
+  ledger.set_mark(id, reason)
 }

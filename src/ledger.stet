@@ -9,16 +9,30 @@ pub type RunId = Size
 // An attempt with no seed is a cold start.
 pub data Attempt { point: Point, seed: RunId? }
 
-// A run has no outcome until its solver has exited.
-pub data Run { attempt: Attempt, outcome: Outcome? = none }
+// Why a run was marked as wrong.
+pub type Reason = Text
+  where not it.is_blank() and not it.has_controls(), "can't be blank or have a control character"
 
+pub data Run {
+  attempt: Attempt,
+  // There's none until its solver has exited.
+  outcome: Outcome? = none,
+  mark: Reason? = none,
+  // The nearest marked run in its chain, which may be this one.
+  nearest_mark: RunId? = none,
+}
+
+// A settled run either stands or is withdrawn.
+pub fn Run.stands(self) -> Bool { @outcome is some(:settled(_)) and @nearest_mark is none }
+
+// A withdrawn run has none, though its outcome keeps the values.
 pub fn Run.answer(self) -> Answer? {
-  if @outcome is some(:settled(answer)) { answer } else { none }
+  if @outcome is some(:settled(answer)) and @stands() { answer } else { none }
 }
 
 pub type Ledger {
   pub readonly runs: List<Run> = [],
-  // In the order that they settled.
+  // In the order that they settled, whether or not they stand.
   pub readonly settled: List<RunId> = [],
   settled_by_point: Map<Point, List<RunId>> = Map(),
   latest: Map<Attempt, RunId> = Map(),
@@ -27,6 +41,10 @@ pub type Ledger {
   claim every id, run in @runs {
     if run.attempt.seed is some(seed) { seed < id and @runs[seed].outcome is some(:settled(_)) }
   }
+
+  // Only a settled run is marked, and a mark is handed down from seed to run until the next one.
+  claim every run in @runs { run.mark is none or run.outcome is some(:settled(_)) }
+  claim every id, run in @runs { run.nearest_mark == find_mark(@runs, id) }
 
   // `settled` has every settled run once, and nothing else.
   claim every id, run in @runs {
@@ -57,19 +75,23 @@ pub type Ledger {
     }
   }
 
-pub spec fn Run.has_settled_at(self, point: Point) -> Bool {
-  @attempt.point == point and @outcome is some(:settled(_))
+// A run's nearest mark, given that of its seed.
+fn find_mark(runs: [Run], id: RunId) -> RunId? {
+  if runs[id].mark is not none { return id }
+  runs[try runs[id].attempt.seed].nearest_mark
 }
+
+pub spec fn Run.stands_at(self, point: Point) -> Bool { @attempt.point == point and @stands() }
 
 pub fn Ledger.new() -> Ledger { Ledger {} }
 
 pub fn Ledger.has_settled(self, id: RunId) -> Bool {
-  id < @runs.size and @runs[id].answer() is not none
+  id < @runs.size and @runs[id].outcome is some(:settled(_))
 }
 
-pub fn Ledger.may_start(self, attempt: Attempt) -> Bool {
-  @has_settled(attempt.seed else return true)
-}
+pub fn Ledger.stands(self, id: RunId) -> Bool { id < @runs.size and @runs[id].stands() }
+
+pub fn Ledger.may_start(self, attempt: Attempt) -> Bool { @stands(attempt.seed else return true) }
 
 pub fn Ledger.start(edit self, attempt: Attempt) -> RunId {
   proved require @may_start(attempt)
@@ -97,39 +119,50 @@ pub fn Ledger.end(edit self, id: RunId, outcome: Outcome) {
   }
 }
 
+// Marks a run, or lifts its mark if there's no reason.
+pub fn Ledger.set_mark(edit self, id: RunId, reason: Reason?) {
+  proved require @has_settled(id)
+
+  @runs[id].mark = reason
+
+  // A seed comes before its runs, so one pass reaches all that grew from this one.
+  for later in id..@runs.size { @runs[later].nearest_mark = find_mark(@runs, later) }
+}
+
 pub fn Ledger.point(self, id: RunId) -> Point { @runs[id].attempt.point }
 
 // The most recent run of this case from this seed.
 pub fn Ledger.latest_run(self, attempt: Attempt) -> RunId? { @latest.get(attempt) }
 
 pub fn Ledger.is_solved(self, point: Point) -> Bool {
-  claim result == any run in @runs { run.has_settled_at(point) }
+  claim result == any run in @runs { run.stands_at(point) }
 
-  @settled_by_point.has(point)
+  @settled_by_point.get(point) is some(ids) and ids.any(id => @stands(id))
 }
 
 // In the order that they settled.
-pub fn Ledger.settled_at(self, point: Point) -> List<RunId> {
-  claim every id, run in @runs { result.has(id) == run.has_settled_at(point) }
+pub fn Ledger.standing_at(self, point: Point) -> List<RunId> {
+  claim every id, run in @runs { result.has(id) == run.stands_at(point) }
   claim every id in result { id < @runs.size }
   claim result.all_distinct(id => id)
 
-  @settled_by_point.get(point) else []
+  ids = @settled_by_point.get(point) else return []
+  ids.filter(id => @stands(id))
 }
 
 pub fn Ledger.answers_at(self, point: Point) -> List<Answer> {
-  // These are all of the case's answers, each as its run gave it.
+  // These are all of the case's answers that stand, each as its run gave it.
   claim every run in @runs {
-    if run.attempt.point == point and run.outcome is some(:settled(answer)) { result.has(answer) }
+    if run.attempt.point == point and run.answer() is some(answer) { result.has(answer) }
   }
 
   claim every answer in result {
     any run in @runs {
-      run.attempt.point == point and run.outcome == Outcome.settled(answer)
+      run.stands_at(point) and run.outcome == Outcome.settled(answer)
     }
   }
 
-  @settled_at(point).map(id => @runs[id].answer() else panic("the run has settled"))
+  @standing_at(point).map(id => @runs[id].answer() else panic("the run stands"))
 }
 
 // A run's ancestry, oldest first.

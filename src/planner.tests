@@ -109,7 +109,7 @@ test "whatever the solver does, the sweep ends with every case tried" (
     seeds = ledger.runs.filter(run => run.attempt.point == point).map(run => run.attempt.seed)
     expect seeds.has(none)
     for neighbor in plan.grid.neighbors(point) {
-      if ledger.settled_at(neighbor).first() is some(seed) { expect seeds.has(seed) }
+      if ledger.standing_at(neighbor).first() is some(seed) { expect seeds.has(seed) }
     }
   }
 
@@ -143,7 +143,7 @@ test "every case is approached from every side, even after an interruption on a 
   )
 
   for from in plan.grid.points() {
-    seed = ledger.settled_at(from).first() else continue
+    seed = ledger.standing_at(from).first() else continue
     for point in plan.grid.neighbors(from) {
       expect ledger.runs.any(
         run => run.attempt == Attempt { point, seed } and run.outcome != Outcome.interrupted

@@ -45,7 +45,7 @@ pub fn Report.unsolved(self) -> List<Point> {
     result.has(point)
       == (@grid.speeds.values.has(point.speed)
         and @grid.angles.values.has(point.angle)
-        and not any run in @ledger.runs { run.has_settled_at(point) })
+        and not any run in @ledger.runs { run.stands_at(point) })
   }
 
   @grid.points().filter(point => not @ledger.is_solved(point))
@@ -110,7 +110,7 @@ fn Report.disputed_runs(self) -> List<RunId> {
     result.has(id) == (run.outcome is some(:settled(_)) and @is_disputed(run.attempt.point))
   }
 
-  @disputed().flat_map(point => @ledger.settled_at(point))
+  @disputed().flat_map(point => @ledger.standing_at(point))
 }
 
 fn Report.cell(self, point: Point, coefficient: Coefficient) -> Text {
@@ -245,7 +245,7 @@ fn Report.runs_shown_at(self, point: Point) -> List<RunId> {
       and @ledger.runs[id].answer() == @shown_at(point)[at]
   }
 
-  ids = @ledger.settled_at(point)
+  ids = @ledger.standing_at(point)
   @shown_at(point).map(answer => {
     ids.first_where(id => @ledger.runs[id].answer() == answer) else panic("a run gave this answer")
   })
