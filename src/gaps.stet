@@ -1,4 +1,5 @@
-// Getting from a settled run to a nearby case, through halfway cases where the step is too large.
+// Getting from a run that stands to a nearby case, through halfway cases where the step is too
+// large.
 import ./grid { Point, halfway }
 import ./ledger { Attempt, Ledger, RunId }
 import ./outcomes { Failure }
@@ -16,13 +17,20 @@ fn Retries.cover(self, id: RunId, failure: Failure) -> Bool {
 
 // How far a single step has got, with no halfway cases.
 pub fn step(ledger: Ledger, attempt: Attempt, retries: Retries) -> Progress {
+  proved require ledger.may_start(attempt)
+
   id = ledger.latest_run(attempt) else return :needs(attempt)
-  match ledger.runs[id].outcome {
-    none => :waiting
-    some(:settled(_)) => :crossed(id)
-    some(:interrupted) => :needs(attempt)
-    some(:failed(failure)) => if retries.cover(id, failure) { :needs(attempt) } else { :impassable }
+  if ledger.standing_run(attempt) is some(standing) { return :crossed(standing) }
+
+  failure: Failure = match ledger.runs[id].outcome {
+    none => return :waiting
+    some(:interrupted) => return :needs(attempt)
+    some(:failed(found)) => found
+    // Its seed stands and it doesn't, so it's marked. Repeating it would likely repeat its error.
+    some(:settled(_)) => :diverged
   }
+
+  if retries.cover(id, failure) { :needs(attempt) } else { :impassable }
 }
 
 // Works out from the ledger alone how far the crossing of this gap has got.

@@ -1,5 +1,5 @@
 import ./grid { Number, show }
-import ./helpers { add_run, at, lift_of }
+import ./helpers { add_run, at, lift_of, set_mark }
 
 // Crosses from angle 0 to `angle`, and lists each step that was tried, with ! if it failed.
 fn steps(angle: Number, halvings: Size, settles: fn(Number, Number) -> Bool) -> Text {
@@ -79,4 +79,42 @@ test "a later sweep repeats a crash or bad output by itself, and other failures 
   expect (step(ledger, attempt, Retries { earlier_runs: 1 }) is :needs(_)) == is_repeated
   expect step(ledger, attempt, Retries { earlier_runs: 1, any_failure: true }) == :needs(attempt)
   expect step(ledger, attempt, Retries { earlier_runs: 0, any_failure: true }) == :impassable
+}
+
+test "a marked run's step is halved, and only repeated when that's asked" {
+  var ledger = Ledger()
+  gap = Gap { seed: add_run(edit ledger, at(1, 0), none, lift_of(0)), target: at(1, 4) }
+  set_mark(edit ledger, add_run(edit ledger, at(1, 4), gap.seed, lift_of(9)), "wrong mesh")
+
+  later = Retries { earlier_runs: 2 }
+  expect gap.progress(ledger, 0, later) == :impassable
+  expect gap.progress(ledger, 1, later) == :needs(Attempt { point: at(1, 2), seed: gap.seed })
+  expect gap.progress(ledger, 1, Retries { ..later, any_failure: true })
+    == :needs(Attempt { point: at(1, 4), seed: gap.seed })
+}
+
+test "a marked halfway case seeds nothing, and its own step is halved" {
+  var ledger = Ledger()
+  gap = Gap { seed: add_run(edit ledger, at(1, 0), none, lift_of(0)), target: at(1, 4) }
+  _ = add_run(edit ledger, at(1, 4), gap.seed, :failed(:diverged))
+  middle = add_run(edit ledger, at(1, 2), gap.seed, lift_of(9))
+  _ = add_run(edit ledger, at(1, 4), middle, lift_of(9))
+
+  set_mark(edit ledger, middle, "wrong mesh")
+  expect gap.progress(ledger, 2) == :needs(Attempt { point: at(1, 1), seed: gap.seed })
+}
+
+test "a restored run crosses its gap again, whatever came of repeating it" {
+  var ledger = Ledger()
+  gap = Gap { seed: add_run(edit ledger, at(1, 0), none, lift_of(0)), target: at(1, 4) }
+  first = add_run(edit ledger, at(1, 4), gap.seed, lift_of(9))
+  set_mark(edit ledger, first, "wrong mesh")
+
+  outcome = each(lift_of(8), :interrupted, :failed(:diverged), :failed(:exited(1)))
+  repeat = add_run(edit ledger, at(1, 4), gap.seed, outcome)
+  if outcome is :settled(_) { set_mark(edit ledger, repeat, "worse") }
+
+  set_mark(edit ledger, first, none)
+  expect gap.progress(ledger, 1, Retries { earlier_runs: 3, any_failure: each(false, true) })
+    == :crossed(first)
 }

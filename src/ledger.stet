@@ -134,6 +134,13 @@ pub fn Ledger.point(self, id: RunId) -> Point { @runs[id].attempt.point }
 // The most recent run of this case from this seed.
 pub fn Ledger.latest_run(self, attempt: Attempt) -> RunId? { @latest.get(attempt) }
 
+// The last run of this case from this seed to settle, of those that stand. There may be several,
+// since a marked run can be repeated and then restored.
+pub fn Ledger.standing_run(self, attempt: Attempt) -> RunId? {
+  ids = @settled_by_point.get(attempt.point) else return none
+  ids.last_where(id => @stands(id) and @runs[id].attempt == attempt)
+}
+
 pub fn Ledger.is_solved(self, point: Point) -> Bool {
   claim result == any run in @runs { run.stands_at(point) }
 

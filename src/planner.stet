@@ -53,7 +53,7 @@ pub fn Planner.next(edit self, ledger: Ledger) -> Attempt? {
 
 fn Planner.grow_from(edit self, ledger: Ledger, seed: RunId) {
   point = ledger.point(seed)
-  answer = ledger.runs[seed].answer() else panic("the run has settled")
+  answer = ledger.runs[seed].answer() else return  // A withdrawn run seeds nothing.
   edit known = @seeding.get_or_insert(point, [])
   if known.size >= @plan.branches { return }
   if known.any(other => @plan.tolerance.agree(other, answer)) { return }

@@ -1,6 +1,6 @@
 import sim
 import ./grid { Number }
-import ./helpers { at, grid_of, lift_of }
+import ./helpers { add_run, at, grid_of, lift_of, set_mark }
 import ./outcomes { Outcome }
 
 fn plan_of(speeds: Str, angles: Str, check: Check = :all) -> Plan {
@@ -82,6 +82,31 @@ test "a larger grid reuses what's solved" {
   expect angles_run(ledger) == [0, 2, 1, 3]
 }
 
+test "a marked cold start is only repeated when that's asked, and others grow back to its case" {
+  plan = plan_of("1", "0:2:1", :off)
+  var ledger = swept(plan, 1, (_, _) => lift_of(0))
+  set_mark(edit ledger, 0, "wrong mesh")
+
+  (any_failure, angles) = each((false, [Number(1), 2, 0]), (true, [Number(0), 1, 2]))
+  planner = Planner(plan, Retries { earlier_runs: 3, any_failure })
+  carry_out(edit ledger, planner, 1, _ => 0, (_, _) => lift_of(0))
+  expect angles_run(ledger)[3..] == angles and ledger.runs[3].attempt.seed is none
+}
+
+test "an answer seeds once the one that it agreed with, or that took its place, is withdrawn" {
+  (branches, lift) = each((2, Number(2)), (1, Number(7)))
+  var ledger = Ledger()
+  root = add_run(edit ledger, at(1, 0), none, lift_of(0))
+  first = add_run(edit ledger, at(1, 2), root, lift_of(2))
+  second = add_run(edit ledger, at(1, 2), none, lift_of(lift))
+  _ = add_run(edit ledger, at(1, 4), first, lift_of(4))
+
+  plan = Plan { ..plan_of("1", "0,2,4", :off), branches }
+  set_mark(edit ledger, first, "wrong mesh")
+  var planner = Planner(plan)
+  expect planner.next(ledger) == Attempt { point: at(1, 4), seed: second }
+}
+
 type Licenses = Int where 1 <= it <= 5
 type Percent = Int where 0 <= it <= 100
 
@@ -149,5 +174,53 @@ test "every case is approached from every side, even after an interruption on a 
         run => run.attempt == Attempt { point, seed } and run.outcome != Outcome.interrupted
       )
     }
+  }
+}
+
+data Round { toggled: List<Steps>, retries: Bool }
+type Rounds = List<Round> where it.size <= 3
+
+fn has_mark_in_chain(ledger: Ledger, id: RunId) -> Bool {
+  ledger.chain(id).any(link => ledger.runs[link].mark is not none)
+}
+
+test "whatever is marked between sweeps, each fills the grid from the answers that stand" (
+  licenses: Licenses,
+  check: Check,
+  rounds: Rounds,
+) {
+  plan = plan_of("1,2", "0:2:1", check)
+  var ledger = swept(plan, licenses, (_, _) => drawn_outcome(20))
+  for round in rounds {
+    for id in round.toggled {
+      if not ledger.has_settled(id) { continue }
+      set_mark(edit ledger, id, if ledger.runs[id].mark is none { "wrong" } else { none })
+    }
+
+    earlier_runs = ledger.runs.size
+    carry_out(
+      edit ledger,
+      Planner(plan, Retries { earlier_runs, any_failure: round.retries }),
+      licenses,
+      count => Sim.below(count),
+      (_, _) => drawn_outcome(20),
+    )
+
+    for id in earlier_runs..ledger.runs.size {
+      expect not has_mark_in_chain(ledger, id)
+      repeated = ledger.runs[..id].filter(run => run.attempt == ledger.runs[id].attempt)
+      expect repeated.is_empty() or (round.retries and not repeated.any(run => run.stands()))
+    }
+
+    for point in plan.grid.points().filter(point => not ledger.is_solved(point)) {
+      seeds = ledger.runs.filter(run => run.attempt.point == point).map(run => run.attempt.seed)
+      expect seeds.has(none)
+      for neighbor in plan.grid.neighbors(point) {
+        if ledger.standing_at(neighbor).first() is some(seed) { expect seeds.has(seed) }
+      }
+    }
+
+    var resumed = Planner(plan)
+    expect resumed.next(ledger) is none
   }
 }
