@@ -40,7 +40,7 @@ fn Report.rows(self, sheet: Sheet) -> List<Row> {
 }
 
 pub fn Report.unsolved(self) -> List<Point> {
-  // These are the grid's cases at which no run has settled.
+  // These are the grid's cases at which no run stands.
   claim every point: Point {
     result.has(point)
       == (@grid.speeds.values.has(point.speed)
@@ -52,7 +52,7 @@ pub fn Report.unsolved(self) -> List<Point> {
 }
 
 fn Report.shown_at(self, point: Point) -> List<Answer> {
-  // Each is the answer of a settled run of this very case.
+  // Each is the answer of a run of this very case, which stands.
   claim every shown in result {
     any run in @ledger.runs { run.attempt.point == point and run.answer() == shown }
   }
@@ -78,10 +78,10 @@ fn Report.shown_at(self, point: Point) -> List<Answer> {
   @tolerance.to_show(@ledger.answers_at(point))
 }
 
-// Whether both runs settled at this case, with lifts or drags that differ beyond the tolerance.
+// Whether both runs stand at this case, with lifts or drags that differ beyond the tolerance.
 spec fn Report.disagree_at(self, point: Point, one: Run, other: Run) -> Bool {
-  one.attempt.point == point
-    and other.attempt.point == point
+  one.stands_at(point)
+    and other.stands_at(point)
     and one.outcome is some(:settled(a))
     and other.outcome is some(:settled(b))
     and ((a.lift.units - b.lift.units).abs() > @tolerance.lift.units
@@ -104,10 +104,10 @@ fn Report.disputed(self) -> List<Point> {
 }
 
 fn Report.disputed_runs(self) -> List<RunId> {
-  // These are all the settled runs of the disputed cases, and no others.
+  // These are all the runs that stand at the disputed cases, and no others.
   claim every id in result { id < @ledger.runs.size }
   claim every id, run in @ledger.runs {
-    result.has(id) == (run.outcome is some(:settled(_)) and @is_disputed(run.attempt.point))
+    result.has(id) == (run.stands() and @is_disputed(run.attempt.point))
   }
 
   @disputed().flat_map(point => @ledger.standing_at(point))
@@ -184,9 +184,9 @@ fn Report.run_row(self, id: RunId) -> Row {
   claim under(result, "angle") == show(run.attempt.point.angle)
   claim under(result, "chain") == @ledger.chain(id).map(link => "{link}").join(" > ")
 
-  // Only a settled run is called so, or has a lift and a drag.
-  claim (under(result, "outcome") == "settled") == (run.outcome is some(:settled(_)))
-  claim if run.outcome is some(:settled(answer)) {
+  // Only a run that stands is called settled, or has a lift and a drag.
+  claim (under(result, "outcome") == "settled") == run.stands()
+  claim if run.outcome is some(:settled(answer)) and run.stands() {
     under(result, "lift") == show(answer.lift) and under(result, "drag") == show(answer.drag)
   } else {
     under(result, "lift") == "" and under(result, "drag") == ""
@@ -208,7 +208,13 @@ fn Report.run_row(self, id: RunId) -> Row {
 }
 
 fn Report.status(self, id: RunId) -> Text {
-  @ledger.runs[id].outcome?.describe() else "hasn't finished"
+  run = @ledger.runs[id]
+  if run.mark is some(reason) { return "withdrawn: {reason}" }
+  if @ledger.has_settled(id) and run.nearest_mark is some(marked) {
+    return "withdrawn with run {marked}"
+  }
+
+  run.outcome?.describe() else "hasn't finished"
 }
 
 fn Report.approach(self, id: RunId) -> Text {
@@ -222,14 +228,15 @@ fn Report.approach(self, id: RunId) -> Text {
   }
 }
 
-// Lines up settled runs for a person to read.
+// Lines up settled runs for a person to read, with their values even if they're withdrawn.
 fn Report.listing(self, ids: [RunId]) -> Text {
   proved require every id in ids { @ledger.has_settled(id) }
 
   var rows: List<Row> = [["run", "speed", "angle", "lift", "drag", "approach"]]
   for id in ids {
     Point { speed, angle } = @ledger.point(id)
-    Answer { lift, drag } = @ledger.runs[id].answer() else panic("only settled runs are listed")
+    some(:settled(Answer { lift, drag })) =
+      @ledger.runs[id].outcome else panic("only settled runs are listed")
     rows.push(["{id}", show(speed), show(angle), show(lift), show(drag), @approach(id)])
   }
 
@@ -249,6 +256,16 @@ fn Report.runs_shown_at(self, point: Point) -> List<RunId> {
   @shown_at(point).map(answer => {
     ids.first_where(id => @ledger.runs[id].answer() == answer) else panic("a run gave this answer")
   })
+}
+
+fn Report.mark_lines(self) -> Text {
+  var lines = ""
+  for id, run in @ledger.runs {
+    reason = run.mark else continue
+    lines.add("Withdrawn run {id} at {run.attempt.point}: {reason}\n")
+  }
+
+  lines
 }
 
 pub fn Report.summary(self) -> Text {
@@ -272,6 +289,8 @@ pub fn Report.summary(self) -> Text {
   if not disputed.is_empty() {
     text.add("Disagreements\n{@listing(disputed.flat_map(point => @runs_shown_at(point)))}\n")
   }
+
+  text.add(@mark_lines())
 
   unsolved = @unsolved()
   if not unsolved.is_empty() {

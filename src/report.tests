@@ -1,8 +1,10 @@
-import ./helpers { add_run, at, grid_of, lift_of }
-import ./ledger { Attempt }
+import ./helpers { add_run, at, grid_of, lift_of, set_mark }
+import ./ledger { Attempt, Reason }
 
 // A wing that's pitched up through a stall and back, and that can't be solved at its higher speed.
-fn with_report(check: fn(Report)) {
+fn with_report(check: fn(Report)) { with_marks([], check) }
+
+fn with_marks(marks: [(RunId, Reason)], check: fn(Report)) {
   var ledger = Ledger()
   root = add_run(edit ledger, at(0.3, 12), none, lift_of(1.4))
   _ = add_run(edit ledger, at(0.3, 16), root, :failed(:diverged))
@@ -10,6 +12,7 @@ fn with_report(check: fn(Report)) {
   top = add_run(edit ledger, at(0.3, 16), middle, lift_of(0.8))
   _ = add_run(edit ledger, at(0.3, 12), top, lift_of(0.9))
   _ = ledger.start(Attempt { point: at(0.8, 12), seed: root })
+  for (id, reason) in marks { set_mark(edit ledger, id, reason) }
 
   grid = grid_of("0.3,0.8", "12,16")
   check(Report { ledger, grid, tolerance: Tolerance { lift: 0.01, drag: 0.001 } })
@@ -91,4 +94,50 @@ test "a halfway case is among the disagreements, and so is one that differs in d
 
     """
   expect report.summary().ends_with("with 2 disagreements.\n")
+}
+
+test "a withdrawn run names its nearest mark, and one that never settled keeps its outcome" {
+  with_marks([(3, `too low, see "notes"`), (0, "wrong mesh")], report => {
+    expect report.csv(:runs) == """
+      run,speed,angle,on_grid,approach,outcome,lift,drag,chain
+      0,0.3,12,yes,from a cold start,withdrawn: wrong mesh,,,0
+      1,0.3,16,yes,up from angle 12,diverged,,,0 > 1
+      2,0.3,14,no,up from angle 12,withdrawn with run 0,,,0 > 2
+      3,0.3,16,yes,up from angle 14,"withdrawn: too low, see ""notes\"\"\",,,0 > 2 > 3
+      4,0.3,12,yes,down from angle 16,withdrawn with run 3,,,0 > 2 > 3 > 4
+      5,0.8,12,yes,up from speed 0.3,hasn't finished,,,0 > 5
+
+      """
+  })
+}
+
+test "withdrawn runs are in no cell or disagreement, and the summary lists the marks by number" {
+  with_marks([(4, "too low"), (2, "wrong mesh")], report => {
+    expect report.csv(:lift) == "angle\\speed,0.3,0.8\n12,1.4,\n16,,\n"
+    expect report.csv(:disagreements).count("\n") == 1
+    expect report.summary().ends_with("""
+      16
+
+      Withdrawn run 2 at 0.3,14: wrong mesh
+      Withdrawn run 4 at 0.3,12: too low
+      Unsolved (speed,angle): 0.3,16 0.8,12 0.8,16
+      Solved 1 of 4 cases in 6 runs, with 0 disagreements.
+
+      """)
+  })
+}
+
+test "a withdrawn run's ancestry still has its chain and its values" {
+  with_marks([(3, "wrong mesh")], report => {
+    expect report.ancestry(at(0.3, 16)) == """
+      Run 1, up from angle 12, diverged.
+
+      Run 3, up from angle 14, withdrawn: wrong mesh.
+      run  speed  angle  lift  drag  approach
+      0    0.3    12     1.4   0.01  from a cold start
+      2    0.3    14     1.5   0.01  up from angle 12
+      3    0.3    16     0.8   0.01  up from angle 14
+
+      """
+  })
 }
