@@ -7,7 +7,7 @@ import system
 import tasks
 import ./answers { Tolerance }
 import ./grid { Grid }
-import ./ledger { Attempt, Ledger, Run, RunId }
+import ./ledger { Attempt, Ledger, Reason, Run, RunId }
 import ./outcomes { Outcome }
 
 // What a sweep was asked for.
@@ -15,7 +15,9 @@ pub data Setup { solver: Text, residual: F64, grid: Grid, tolerance: Tolerance }
 
 data Started { run: RunId, attempt: Attempt }
 data Ended { run: RunId, outcome: Outcome }
-type Event = sweep(Setup) | started(Started) | ended(Ended)
+data Marked { run: RunId, reason: Reason }
+data Unmarked { run: RunId }
+type Event = sweep(Setup) | started(Started) | ended(Ended) | marked(Marked) | unmarked(Unmarked)
 
 Event is Json {
   is_saved = true
@@ -36,6 +38,14 @@ fn Contents.apply(edit self, event: Event) -> Bool {
     :ended(Ended { run, outcome }) => {
       if not @ledger.is_running(run) { return false }
       @ledger.end(run, outcome)
+    }
+    :marked(Marked { run, reason }) => {
+      if not @ledger.has_settled(run) { return false }
+      @ledger.set_mark(run, reason)
+    }
+    :unmarked(Unmarked { run }) => {
+      if not @ledger.is_marked(run) { return false }
+      @ledger.set_mark(run, none)
     }
   }
 
@@ -69,19 +79,23 @@ fn replay(lines: [u8]) -> Contents {
 // This takes no lock, so it can be called during a sweep.
 pub fn load(path: Path) -> Contents { replay(whole_lines(io.open(path).read_all())) }
 
-// While a Journal is open, no other sweep can use its study.
-pub type Journal { file: io.Appender, pub readonly contents: Contents }
+// While a Journal is open, no other command can change its study.
+pub type Journal {
+  file: io.Appender,
+  pub readonly contents: Contents,
+  // Where a torn last line begins. It stays until there's an event, so a refusal changes nothing.
+  torn_at: Size?,
+}
 
 pub fn Journal.open(path: Path) -> Journal {
-  var file = io.open_appender(path, wait: 0s) catch io.Error { reason: :busy, .. } {
+  file = io.open_appender(path, wait: 0s) catch io.Error { reason: :busy, .. } {
     fail error.other("another sweep is using this folder")
   }
 
   bytes = file.file.read_all()
   lines = whole_lines(bytes)
   contents = replay(lines)
-  file.cut_to(lines.size)
-  Journal { file, contents }
+  Journal { file, contents, torn_at: if lines.size < bytes.size { lines.size } else { none } }
 }
 
 fn Journal.record(edit self, event: Event) {
@@ -92,8 +106,9 @@ fn Journal.record(edit self, event: Event) {
       and after io.Appender.add returned _ { io.Appender.sync returned _ }
   }
 
-  if not @contents.apply(event) { panic("a sweep's own events are in order") }
+  if not @contents.apply(event) { panic("a command's own events are in order") }
   tasks.uncanceled(forever, () => {
+    if @torn_at.take() is some(size) { @file.cut_to(size) }
     @file.add("{json.encode(event)}\n")
     @file.sync()
   })
@@ -101,6 +116,7 @@ fn Journal.record(edit self, event: Event) {
 
 pub fn Journal.begin_sweep(edit self, setup: Setup) {
   // Earlier results seed this sweep's runs, so they have to be settled by its standards too.
+  // So do withdrawn ones, which may come back.
   if @contents.setup is some(earlier) and not @contents.ledger.settled.is_empty() {
     if earlier.solver != setup.solver or earlier.residual != setup.residual {
       fail error.other(
@@ -141,4 +157,17 @@ pub fn Journal.end(edit self, run: RunId, outcome: Outcome) {
   }
 
   @record(:ended(Ended { run, outcome }))
+}
+
+// Marks a run, or lifts its mark if there's no reason. One line does that to all that grew from it.
+pub fn Journal.set_mark(edit self, run: RunId, reason: Reason?) {
+  proved require @contents.ledger.has_settled(run)
+  proved require reason is not none or @contents.ledger.is_marked(run)
+  claim if succeeds { @contents.ledger.runs[run].mark == reason }
+  claim if succeeds { Journal.record returned _ }
+
+  match reason {
+    some(given) => @record(:marked(Marked { run, reason: given }))
+    none => @record(:unmarked(Unmarked { run }))
+  }
 }

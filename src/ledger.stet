@@ -119,6 +119,10 @@ pub fn Ledger.end(edit self, id: RunId, outcome: Outcome) {
   }
 }
 
+pub fn Ledger.standing_count(self) -> Size { @runs.count(run => run.stands()) }
+
+pub fn Ledger.is_marked(self, id: RunId) -> Bool { id < @runs.size and @runs[id].mark is not none }
+
 // Marks a run, or lifts its mark if there's no reason.
 pub fn Ledger.set_mark(edit self, id: RunId, reason: Reason?) {
   proved require @has_settled(id)

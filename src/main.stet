@@ -6,8 +6,9 @@ import sockets
 import system
 import tasks
 import ./grid { Point }
-import ./journal
+import ./journal { Contents, Journal }
 import ./ledger { Ledger }
+import ./marks { MarkChange, RunNumber, WithdrawOptions }
 import ./options { RunOptions }
 import ./report { Report, Sheet }
 import ./study { Study }
@@ -21,6 +22,9 @@ type Action =
   | run(folder: cli.File, RunOptions)        // solve a grid of cases
   | report(folder: cli.File)                 // print the results so far
   | ancestry(folder: cli.File, case: Point)  // print how each answer at SPEED,ANGLE was reached
+  // take out a run and all that grew from it
+  | withdraw(folder: cli.File, run: RunNumber, WithdrawOptions)
+  | restore(folder: cli.File, run: RunNumber)  // lift a run's own mark
 
 Action is cli.Cli
 
@@ -71,20 +75,46 @@ fn publish(sweep: Sweep, ledger: Ledger) -> u8 {
   }
 
   report = Report { ledger, grid: sweep.plan.grid, tolerance: sweep.plan.tolerance }
-  for sheet in Sheet.all { io.save(sweep.study.sheet(sheet.name), report.csv(sheet)) }
-
+  save_sheets(sweep.study, report)
   io.write_stdout(report.summary())
   if report.unsolved().is_empty() { 0 } else { exit_unsolved }
 }
 
+fn save_sheets(study: Study, report: Report) {
+  for sheet in Sheet.all { io.save(study.sheet(sheet.name), report.csv(sheet)) }
+}
+
+fn no_sweep() -> error.Error { error.other("no sweep has begun in this folder") }
+
+fn report_of(saved: Contents) -> Report {
+  setup = saved.setup else fail no_sweep()
+  Report { ledger: saved.ledger, grid: setup.grid, tolerance: setup.tolerance }
+}
+
 fn print_saved(study: Study, text_of: fn(Report) -> Text) -> u8 {
   saved = journal.load(study.journal())
-  setup = saved.setup else fail error.other("no sweep has begun in this folder")
-  io.write_stdout(text_of(Report {
-    ledger: saved.ledger,
-    grid: setup.grid,
-    tolerance: setup.tolerance,
-  }))
+  io.write_stdout(text_of(report_of(saved)))
+  0
+}
+
+fn change_mark(study: Study, change: MarkChange) -> u8 {
+  // Opening a journal would make one.
+  if not io.exists(study.journal()) { fail no_sweep() }
+  var opened = Journal.open(study.journal())
+  if opened.contents.setup is none { fail no_sweep() }
+  id = change.target(opened.contents.ledger)
+  stood = opened.contents.ledger.standing_count()
+
+  tasks.uncanceled(forever, () => {
+    // The files can't all change at once. This way, none that a kill leaves contradicts the
+    // journal.
+    for sheet in Sheet.all { io.save(study.sheet(sheet.name), "") }
+    opened.set_mark(id, change.reason)
+
+    report = report_of(opened.contents)
+    save_sheets(study, report)
+    io.write_stdout(change.headline(stood, report.ledger.standing_count()) + report.summary())
+  })
 
   0
 }
@@ -95,6 +125,10 @@ fn perform(action: Action) -> u8 {
     :report(folder) => print_saved(Study { top: folder.path() }, saved => saved.summary())
     :ancestry(folder, point) =>
       print_saved(Study { top: folder.path() }, saved => saved.ancestry(point))
+    :withdraw(folder, run, options) =>
+      change_mark(Study { top: folder.path() }, MarkChange { run, reason: options.reason })
+    :restore(folder, run) =>
+      change_mark(Study { top: folder.path() }, MarkChange { run, reason: none })
   }
 }
 
