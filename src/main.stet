@@ -8,7 +8,7 @@ import tasks
 import ./grid { Point }
 import ./journal { Contents, Journal }
 import ./ledger { Ledger }
-import ./marks { MarkChange, RunNumber, WithdrawOptions }
+import ./marks { MarkChange, RestoreOptions, RunNumber, WithdrawOptions }
 import ./options { RunOptions }
 import ./report { Report, Sheet }
 import ./study { Study }
@@ -24,7 +24,7 @@ type Action =
   | ancestry(folder: cli.File, case: Point)  // print how each answer at SPEED,ANGLE was reached
   // take out a run and all that grew from it
   | withdraw(folder: cli.File, run: RunNumber, WithdrawOptions)
-  | restore(folder: cli.File, run: RunNumber)  // lift a run's own mark
+  | restore(folder: cli.File, run: RunNumber, RestoreOptions)  // lift a run's own mark
 
 Action is cli.Cli
 
@@ -100,10 +100,22 @@ fn print_saved(study: Study, text_of: fn(Report) -> Text) -> u8 {
 fn change_mark(study: Study, change: MarkChange) -> u8 {
   // Opening a journal would make one.
   if not io.exists(study.journal()) { fail no_sweep() }
+  if change.is_dry_run { preview(study, change) } else { carry_out(study, change) }
+  0
+}
+
+fn preview(study: Study, change: MarkChange) {
+  var saved = journal.load(study.journal())
+  stood = report_of(saved).ledger.standing_count()
+  id = change.target(saved.ledger)
+  saved.ledger.set_mark(id, change.reason)
+  io.write_stdout(change.describe(stood, report_of(saved)))
+}
+
+fn carry_out(study: Study, change: MarkChange) {
   var opened = Journal.open(study.journal())
-  if opened.contents.setup is none { fail no_sweep() }
+  stood = report_of(opened.contents).ledger.standing_count()
   id = change.target(opened.contents.ledger)
-  stood = opened.contents.ledger.standing_count()
 
   tasks.uncanceled(forever, () => {
     // The files can't all change at once. This way, none that a kill leaves contradicts the
@@ -113,10 +125,8 @@ fn change_mark(study: Study, change: MarkChange) -> u8 {
 
     report = report_of(opened.contents)
     save_sheets(study, report)
-    io.write_stdout(change.headline(stood, report.ledger.standing_count()) + report.summary())
+    io.write_stdout(change.describe(stood, report))
   })
-
-  0
 }
 
 fn perform(action: Action) -> u8 {
@@ -125,10 +135,14 @@ fn perform(action: Action) -> u8 {
     :report(folder) => print_saved(Study { top: folder.path() }, saved => saved.summary())
     :ancestry(folder, point) =>
       print_saved(Study { top: folder.path() }, saved => saved.ancestry(point))
-    :withdraw(folder, run, options) =>
-      change_mark(Study { top: folder.path() }, MarkChange { run, reason: options.reason })
-    :restore(folder, run) =>
-      change_mark(Study { top: folder.path() }, MarkChange { run, reason: none })
+    :withdraw(folder, run, options) => change_mark(
+      Study { top: folder.path() },
+      MarkChange { run, reason: options.reason, is_dry_run: options.dry_run },
+    )
+    :restore(folder, run, options) => change_mark(
+      Study { top: folder.path() },
+      MarkChange { run, reason: none, is_dry_run: options.dry_run },
+    )
   }
 }
 

@@ -2,6 +2,7 @@
 import cli
 import error
 import ./ledger { Ledger, Reason, RunId }
+import ./report { Report }
 
 // It's kept as digits, since a number that's too large for a RunId is only a run that isn't there.
 pub type RunNumber { digits: Text }
@@ -22,12 +23,18 @@ pub RunNumber is FromText {
 
 pub data WithdrawOptions {
   reason: Reason,  // what's wrong with the run
+  dry_run: Bool,   // print what would happen, and change nothing
+}
+
+pub data RestoreOptions {
+  dry_run: Bool,  // print what would happen, and change nothing
 }
 
 pub WithdrawOptions is cli.Cli { reason as "--reason TEXT" }
+pub RestoreOptions is cli.Cli
 
 // Marks a run, or lifts its mark if there's no reason.
-pub data MarkChange { run: RunNumber, reason: Reason? }
+pub data MarkChange { run: RunNumber, reason: Reason?, is_dry_run: Bool }
 
 // Returns the run to change, and fails if the change has to be refused.
 pub fn MarkChange.target(self, ledger: Ledger) -> RunId {
@@ -47,8 +54,13 @@ pub fn MarkChange.target(self, ledger: Ledger) -> RunId {
   id
 }
 
-// Says how many answers went out or came back, given how many stood before and after.
-pub fn MarkChange.headline(self, before: Size, after: Size) -> Text {
-  verb = if @reason is none { "Restored" } else { "Withdrew" }
-  "{verb} {(after - before).abs().with_noun("answer", "answers")}.\n\n"
+// What to print, given how many answers stood before the change, and the report after it.
+pub fn MarkChange.describe(self, stood: Size, report: Report) -> Text {
+  verb = match @reason {
+    some(_) => if @is_dry_run { "Would withdraw" } else { "Withdrew" }
+    none => if @is_dry_run { "Would restore" } else { "Restored" }
+  }
+
+  moved = (report.ledger.standing_count() - stood).abs()
+  "{verb} {moved.with_noun("answer", "answers")}.\n\n{report.summary()}"
 }

@@ -2,7 +2,7 @@
 import io
 import system
 import tasks
-import server/scenarios { CommandResult, read_file, run_command, write_file }
+import server/scenarios { CommandResult, read_file, run_command, start_command, wait, write_file }
 import ./main as command
 
 with scenarios
@@ -238,7 +238,57 @@ test "withdrawn results still tie a folder to its solver and its residual" {
   })
 }
 
+test "a dry run prints what would happen, and changes nothing" {
+  with_swept_wing(() => {
+    before = files()
+    expect run_command("{withdraw_1} --dry-run") == printing("""
+      Would withdraw 5 answers.
+
+      Lift
+      angle\\speed  0.4
+      0            0
+      2
+      4
+
+      Drag
+      angle\\speed  0.4
+      0            0.1
+      2
+      4
+
+      Withdrawn run 1 at 0.4,2: wrong mesh
+      Unsolved (speed,angle): 0.4,2 0.4,4
+      Solved 1 of 3 cases in 6 runs, with 0 disagreements.
+
+      """)
+    expect files() == before
+
+    _ = run_command(withdraw_1)
+    withdrawn = files()
+    expect run_command("restore wing 1 --dry-run")
+      == printing("Would restore 5 answers.\n\n{first_summary}")
+    expect files() == withdrawn
+  })
+}
+
+test "during a sweep, only a dry run works" {
+  with_swept_wing(() => {
+    _ = run_command("withdraw wing 2 --reason x")
+    process = start_command(sweep)
+    wait(5s)
+    before = files()
+    for arguments in [withdraw_1, "restore wing 2"] {
+      expect run_command(arguments)
+        == CommandResult { exit_code: 1, stderr: "neighbor: another sweep is using this folder\n" }
+      expect run_command("{arguments} --dry-run").stdout.starts_with("Would ")
+    }
+
+    expect files() == before and process.wait_for_exit(1h) == 0
+  })
+}
+
 test "a refusal changes nothing, not even a torn line, and prints nothing on standard output" {
+  flag = each("", "--dry-run")
   with_swept_wing(() => {
     started = `{"event":"started","run":6,"attempt":{"point":"0.4,1"}}`
     write_file("wing/journal.jsonl", "{saved("journal.jsonl")}{started}\n{started[..9]}")
@@ -257,7 +307,7 @@ test "a refusal changes nothing, not even a torn line, and prints nothing on sta
       ("withdraw wing 6 --reason x", 1, "run 6 never settled"),
       ("restore wing 1", 1, "run 1 has no mark of its own"),
     ] {
-      result = run_command(arguments)
+      result = run_command("{arguments} {flag}")
       expect result.exit_code == exit_code and result.stdout == ""
       expect result.stderr.contains(message) and files() == before
     }
@@ -272,8 +322,9 @@ test "a folder with no sweep is refused, and is left with no journal" {
     write_file("unused/notes", "")
     write_file("empty/journal.jsonl", "")
     folder = each("missing", "unused", "empty")
-    expect run_command(each("withdraw {folder} 0 --reason x", "restore {folder} 0"))
-      == CommandResult { exit_code: 1, stderr: "neighbor: no sweep has begun in this folder\n" }
+    expect run_command(
+      "{each("withdraw --reason x", "restore")} {folder} 0 {each("", "--dry-run")}"
+    ) == CommandResult { exit_code: 1, stderr: "neighbor: no sweep has begun in this folder\n" }
     expect (read_file("{folder}/journal.jsonl") is none) == (folder != "empty")
   })
 }
