@@ -36,6 +36,9 @@ pub shared port Witness = Testimony {
   check_out,
   check_in,
   lose_power,
+  set_marked,
+  is_marked,
+  nearest_mark,
   in_use,
   in_use_by_latest_sweep,
   runs,
@@ -47,6 +50,7 @@ pub data Testimony {
   // How many of those are held by the solvers of earlier sweeps.
   lingering: Int = 0,
   seen: Map<Int, Seen> = Map(),
+  marked: Set<Int> = Set(),
 }
 
 pub fn Testimony.begin_sweep(edit self, licenses: Int) {
@@ -59,7 +63,7 @@ pub fn Testimony.check_out(edit self, id: Int, speed: Str, angle: Str, seed: Int
 
   var chain = "{id}"
   if seed is some(earlier) {
-    expect @seen[earlier].answer is not none
+    expect @seen[earlier].answer is not none and @nearest_mark(earlier) is none
     expect (@seen[earlier].speed == speed) != (@seen[earlier].angle == angle)
     chain = "{@seen[earlier].chain} > {id}"
   }
@@ -78,6 +82,18 @@ pub fn Testimony.lose_power(edit self) { (@taken, @lingering) = (0, 0) }
 pub fn Testimony.in_use(self) -> Int { @taken }
 pub fn Testimony.in_use_by_latest_sweep(self) -> Int { @taken - @lingering }
 pub fn Testimony.runs(self) -> Map<Int, Seen> { @seen }
+
+pub fn Testimony.set_marked(edit self, id: Int, is_marked: Bool) {
+  expect @seen[id].answer is not none
+  if is_marked { @marked.add(id) } else { _ = @marked.swap_remove(id) }
+}
+
+pub fn Testimony.is_marked(self, id: Int) -> Bool { @marked.has(id) }
+
+pub fn Testimony.nearest_mark(self, id: Int) -> Int? {
+  links = @seen[id].chain.split_text(" > ").filter_map(link => link.to_int())
+  links.last_where(link => @marked.has(link))
+}
 
 fn run_id(folder: Str) -> Int {
   folder.cut_last('/').1?.to_int() else panic("it's a run's folder")

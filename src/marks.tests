@@ -2,7 +2,10 @@
 import io
 import system
 import tasks
-import server/scenarios { CommandResult, read_file, run_command, start_command, wait, write_file }
+import server/scenarios {
+  CommandResult, check_concurrent, power_loss, read_file, run_command, start_command, wait,
+  write_file,
+}
 import ./main as command
 
 with scenarios
@@ -326,5 +329,50 @@ test "a folder with no sweep is refused, and is left with no journal" {
       "{each("withdraw --reason x", "restore")} {folder} 0 {each("", "--dry-run")}"
     ) == CommandResult { exit_code: 1, stderr: "neighbor: no sweep has begun in this folder\n" }
     expect (read_file("{folder}/journal.jsonl") is none) == (folder != "empty")
+  })
+}
+
+test "a change is whole or absent after a kill, a power cut or a failing disk, and no file denies it" {
+  is_restore = each(false, true)
+  with_swept_wing(() => {
+    unmarked = sheets()
+    _ = run_command(withdraw_1)
+    marked = sheets()
+    marked_summary = run_command("report wing").stdout
+    if not is_restore { _ = run_command("restore wing 1") }
+
+    result = simulate(() => run_command(if is_restore { "restore wing 1" } else { withdraw_1 }))
+    power_loss()
+
+    summary = run_command("report wing").stdout
+    is_marked = summary == marked_summary
+    expect is_marked or summary == first_summary
+    expected = if is_marked { marked } else { unmarked }
+    for at, sheet in sheets() { expect sheet == expected[at] or sheet == "" }
+    if result.exit_code == 0 or result.stdout != "" {
+      expect is_marked != is_restore and sheets() == expected
+    }
+
+    expect run_command(withdraw_1).exit_code == 0 and sheets() == marked
+  })
+}
+
+test "commands that overlap have the effect of one and then the other" {
+  other = each("withdraw wing 3 --reason x", "restore wing 2", "restore wing 1")
+  with_swept_wing(() => {
+    _ = run_command("withdraw wing 2 --reason x")
+    check_concurrent(withdraw_1, other, busy: ["is using this folder"])
+  })
+}
+
+test "a sweep that starts along with a withdrawal never grows from the marked run" {
+  with_swept_wing(() => {
+    commands = [withdraw_1, "run wing --solver cfd --speeds 0.4 --angles 0:6:2"]
+    results = simulate(only: [], () => tasks.map_index(2, at => run_command(commands[at])))
+    expect results.all(each => each.exit_code == 0 or each.stderr.contains("is using this folder"))
+
+    is_marked = results[0].exit_code == 0
+    expect run_command("report wing").stdout.contains("Withdrawn run 1") == is_marked
+    expect saved("lift.csv").contains("12") != is_marked
   })
 }

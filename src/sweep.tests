@@ -1,4 +1,4 @@
-// Whole sweeps, whose grids, solver and interruptions are all drawn.
+// Whole sweeps, whose grids, solver, interruptions and withdrawals are all drawn.
 import csv
 import server/scenarios { HostProcess, power_loss, read_file, run_command, start_command, wait }
 import ./drawn_solver { Behaviors, Levels, Seen, Testimony, Witness }
@@ -13,7 +13,11 @@ data Settings { speeds: Few, angles: Few, licenses: Few, check: Check, halves: B
 // test/killed.sh has the second Ctrl-C, since a simulated one kills the solvers outright.
 type Stop = signal | signal_then_kill | kill | power_cut
 type Tenths = Int where 0 <= it <= 80
-data Interrupted { settings: Settings, stop: Stop, after: Tenths }
+type Early = Int where 0 <= it <= 4
+
+// Each of the `toggled` runs is then withdrawn, or restored if it's marked.
+data Interrupted { settings: Settings, stop: Stop, after: Tenths, toggled: Toggled }
+type Toggled = List<Early> where it.size <= 3
 type Interruptions = List<Interrupted> where it.size <= 2
 
 fn Settings.speed_list(self) -> List<Text> { List.filled_by(@speeds, index => "{index + 1}") }
@@ -56,6 +60,25 @@ fn Interrupted.carry_out(self) -> Text {
   process.stderr()
 }
 
+// This comes at once after a sweep's end, while any solvers that it left are still exiting.
+fn toggle_mark(id: Int, log: Str) {
+  was_marked = Witness.is_marked(id)
+  result =
+    run_command(if was_marked { "restore wing {id}" } else { "withdraw wing {id} --reason bad" })
+  if result.exit_code == 0 {
+    Witness.set_marked(id, not was_marked)
+  } else {
+    expect result.exit_code == 1 and not was_marked and not announced(log).has(id)
+  }
+}
+
+// The runs that a sweep said had settled.
+fn announced(log: Str) -> List<Int> {
+  log.lines().filter(line => line.ends_with(" settled")).map(line => {
+    line.words().get(1)?.to_int() else panic("the line names its run")
+  })
+}
+
 // The rows below the headings.
 fn sheet(name: Str) -> List<List<Text>> {
   text = read_file("wing/{name}.csv") else panic("{name}.csv is missing")
@@ -79,7 +102,12 @@ fn checked_results() -> List<Solved> {
     if outcome == "settled" {
       levels = answer else panic("run {id} didn't really settle")
       expect lift == levels.lift_text() and drag == levels.drag_text()
+      expect Witness.nearest_mark(id) is none
       results.push(Solved { id, speed, angle, levels })
+    } else if outcome.starts_with("withdrawn") {
+      marked = Witness.nearest_mark(id) else panic("run {id} has no mark in its chain")
+      expect outcome == if marked == id { "withdrawn: bad" } else { "withdrawn with run {marked}" }
+      expect lift == "" and drag == "" and answer is not none
     } else {
       expect lift == "" and drag == "" and (answer is none or outcome == "was interrupted")
     }
@@ -138,7 +166,7 @@ fn check_tables(settings: Settings, results: [Solved], summary: Str) -> Bool {
   unsolved.is_empty()
 }
 
-test "a sweep tells the truth, whatever its grid, its solver and its interruptions" (
+test "a sweep tells the truth, whatever its grid, its solver, its interruptions and its marks" (
   behaviors: Behaviors,
   interruptions: Interruptions,
   settings: Settings,
@@ -149,7 +177,10 @@ test "a sweep tells the truth, whatever its grid, its solver and its interruptio
     other_programs: _ => drawn_solver.run(behaviors),
     () => {
       var log = ""
-      for interrupted in interruptions { log.add(interrupted.carry_out()) }
+      for interrupted in interruptions {
+        log.add(interrupted.carry_out())
+        for id in interrupted.toggled { toggle_mark(id, log) }
+      }
 
       process = settings.start()
       exit_code = process.wait_for_exit(1h)
@@ -165,10 +196,9 @@ test "a sweep tells the truth, whatever its grid, its solver and its interruptio
         == disputed.map(each => "{each.id}").sorted()
 
       // No result that was announced has been lost.
-      for line in log.lines() {
-        if line.words().list() is ["run", id, ..] and line.ends_with(" settled") {
-          expect results.any(each => "{each.id}" == id)
-        }
+      runs = sheet("runs")
+      for id in announced(log) {
+        expect results.any(each => each.id == id) or runs[id][5].starts_with("withdrawn")
       }
     },
   )

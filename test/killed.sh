@@ -80,6 +80,30 @@ expect_clean_up 130 INT INT
 expect_clean_up 137 TERM KILL
 expect_clean_up 142 ALRM  # The sweep has no handler for this one.
 
+# Withdrawing and restoring don't wait for a killed sweep's solver, and the next sweep still does.
+(
+  mkdir marked && cd marked
+  touch resumed
+  start_sweep
+  wait "$sweep"
+  rm resumed
+  start_sweep --angles 0,1
+  end_sweep 137 KILL
+
+  timeout 5 "$PROGRAM" withdraw wing 0 --reason first > out
+  timeout 5 "$PROGRAM" restore wing 0 > out
+  timeout 5 "$PROGRAM" withdraw wing 0 --reason second > out
+  grep -q "^1,.*,hasn't finished," wing/runs.csv
+
+  start_sweep --angles 0,1
+  sleep 1
+  test ! -e wing/runs/2
+  touch released
+  wait "$sweep"
+  test ! -e overdrawn
+  grep -q '^1,.*,was interrupted,' wing/runs.csv
+)
+
 # A solver that never finishes canceling is killed after --grace, and not before.
 mkdir stubborn && cd stubborn
 start_sweep --grace 4s
