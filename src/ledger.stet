@@ -44,7 +44,15 @@ pub type Ledger {
 
   // Only a settled run is marked, and a mark is handed down from seed to run until the next one.
   claim every run in @runs { run.mark is none or run.outcome is some(:settled(_)) }
-  claim every id, run in @runs { run.nearest_mark == find_mark(@runs, id) }
+  claim every id, run in @runs {
+    if run.mark is not none {
+      run.nearest_mark == id
+    } else if run.attempt.seed is some(seed) {
+      run.nearest_mark == @runs[seed].nearest_mark
+    } else {
+      run.nearest_mark is none
+    }
+  }
 
   // `settled` has every settled run once, and nothing else.
   claim every id, run in @runs {
@@ -91,7 +99,14 @@ pub fn Ledger.has_settled(self, id: RunId) -> Bool {
 
 pub fn Ledger.stands(self, id: RunId) -> Bool { id < @runs.size and @runs[id].stands() }
 
-pub fn Ledger.may_start(self, attempt: Attempt) -> Bool { @stands(attempt.seed else return true) }
+pub fn Ledger.may_start(self, attempt: Attempt) -> Bool {
+  // Nothing grows from an answer that has a marked run in its chain.
+  claim if result and attempt.seed is some(seed) {
+    @has_settled(seed) and every link in @chain(seed) { @runs[link].mark is none }
+  }
+
+  @stands(attempt.seed else return true)
+}
 
 pub fn Ledger.start(edit self, attempt: Attempt) -> RunId {
   proved require @may_start(attempt)
@@ -126,11 +141,45 @@ pub fn Ledger.is_marked(self, id: RunId) -> Bool { id < @runs.size and @runs[id]
 // Marks a run, or lifts its mark if there's no reason.
 pub fn Ledger.set_mark(edit self, id: RunId, reason: Reason?) {
   proved require @has_settled(id)
+  claim @runs.size == old @runs.size and @settled == old @settled
+  claim every at, run in old @runs {
+    @runs[at].mark == if at == id { reason } else { run.mark }
+  }
 
   @runs[id].mark = reason
 
   // A seed comes before its runs, so one pass reaches all that grew from this one.
   for later in id..@runs.size { @runs[later].nearest_mark = find_mark(@runs, later) }
+}
+
+// Withdrawing loses nothing. This is only here for its claim.
+pub fn mark_and_restore(ledger: Ledger, id: RunId, reason: Reason) -> Ledger {
+  proved require ledger.has_settled(id) and not ledger.is_marked(id)
+  claim identical(result, ledger)
+
+  var changed = ledger
+  changed.set_mark(id, reason)
+  changed.set_mark(id, none)
+  prove every at in 0..ledger.runs.size {
+    changed.runs[at].nearest_mark == ledger.runs[at].nearest_mark
+  } by {
+    marks_decide(changed, ledger, at)
+  }
+
+  changed
+}
+
+// What's withdrawn depends only on the seeds and the marks, and not on how they came about.
+proof fn marks_decide(a: Ledger, b: Ledger, id: RunId) {
+  require id < a.runs.size and a.runs.size == b.runs.size
+  require every at, run in a.runs {
+    b.runs[at].attempt == run.attempt and b.runs[at].mark == run.mark
+  }
+
+  claim a.runs[id].nearest_mark == b.runs[id].nearest_mark
+  decreases id
+
+  if a.runs[id].attempt.seed is some(seed) { marks_decide(a, b, seed) }
 }
 
 pub fn Ledger.point(self, id: RunId) -> Point { @runs[id].attempt.point }
@@ -191,12 +240,18 @@ pub fn Ledger.chain(self, id: RunId) -> List<RunId> {
     every link in result { @has_settled(link) }
   }
 
+  // A settled run stands exactly when no run in its chain is marked, itself included.
+  claim @stands(id) == (@has_settled(id) and every link in result { @runs[link].mark is none })
+
   var links: List<RunId> = [id], oldest = id
   while @runs[oldest].attempt.seed is some(seed) {
     invariant links.size > 0 and links[0] == id and links[links.size - 1] == oldest
 
     // So far the links are newest first, so each is followed by its seed.
     invariant every i in 1..links.size { @runs[links[i - 1]].attempt.seed == links[i] }
+
+    invariant (@runs[id].nearest_mark is none)
+      == (@runs[oldest].nearest_mark is none and every link in links { @runs[link].mark is none })
 
     links.push(seed)
     oldest = seed

@@ -98,6 +98,9 @@ fn print_saved(study: Study, text_of: fn(Report) -> Text) -> u8 {
 }
 
 fn change_mark(study: Study, change: MarkChange) -> u8 {
+  claim if change.is_dry_run { carry_out never called }
+  claim never uses files except [files.read, carry_out]
+
   // Opening a journal would make one.
   if not io.exists(study.journal()) { fail no_sweep() }
   if change.is_dry_run { preview(study, change) } else { carry_out(study, change) }
@@ -113,6 +116,15 @@ fn preview(study: Study, change: MarkChange) {
 }
 
 fn carry_out(study: Study, change: MarkChange) {
+  // Nothing is printed until the change is in the journal, and no file is saved for a refusal.
+  claim before io.write_stdout(_) {
+    any Journal.set_mark(_, run, reason) returned _ {
+      change.run.digits.to_int() == run and reason == change.reason
+    }
+  }
+
+  claim before io.save(_, _) { MarkChange.target returned _ }
+
   var opened = Journal.open(study.journal())
   stood = report_of(opened.contents).ledger.standing_count()
   id = change.target(opened.contents.ledger)

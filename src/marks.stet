@@ -5,7 +5,7 @@ import ./ledger { Ledger, Reason, RunId }
 import ./report { Report }
 
 // It's kept as digits, since a number that's too large for a RunId is only a run that isn't there.
-pub type RunNumber { digits: Text }
+pub type RunNumber { pub readonly digits: Text }
 
 pub RunNumber is Shown {
   fn text(self) -> Text { @digits }

@@ -4,6 +4,7 @@ import unicode
 import ./answers { Answer, Tolerance }
 import ./grid { Grid, Point, show }
 import ./ledger { Ledger, Run, RunId }
+import ./outcomes { Outcome }
 
 pub data Report { ledger: read Ledger, grid: read Grid, tolerance: Tolerance }
 
@@ -55,6 +56,15 @@ fn Report.shown_at(self, point: Point) -> List<Answer> {
   // Each is the answer of a run of this very case, which stands.
   claim every shown in result {
     any run in @ledger.runs { run.attempt.point == point and run.answer() == shown }
+  }
+
+  // None comes only from runs that have a marked run in their chains.
+  claim every shown in result {
+    any id, run in @ledger.runs {
+      run.attempt.point == point
+        and run.outcome == Outcome.settled(shown)
+        and every link in @ledger.chain(id) { @ledger.runs[link].mark is none }
+    }
   }
 
   // Each of the case's answers is within the tolerance of one of them.
@@ -186,6 +196,7 @@ fn Report.run_row(self, id: RunId) -> Row {
 
   // Only a run that stands is called settled, or has a lift and a drag.
   claim (under(result, "outcome") == "settled") == run.stands()
+  claim if run.mark is some(reason) { under(result, "outcome") == "withdrawn: {reason}" }
   claim if run.outcome is some(:settled(answer)) and run.stands() {
     under(result, "lift") == show(answer.lift) and under(result, "drag") == show(answer.drag)
   } else {
