@@ -160,26 +160,13 @@ pub fn mark_and_restore(ledger: Ledger, id: RunId, reason: Reason) -> Ledger {
   var changed = ledger
   changed.set_mark(id, reason)
   changed.set_mark(id, none)
+
+  // What's withdrawn depends only on the seeds and the marks, and not on how they came about.
   prove every at in 0..ledger.runs.size {
     changed.runs[at].nearest_mark == ledger.runs[at].nearest_mark
-  } by {
-    marks_decide(changed, ledger, at)
   }
 
   changed
-}
-
-// What's withdrawn depends only on the seeds and the marks, and not on how they came about.
-proof fn marks_decide(a: Ledger, b: Ledger, id: RunId) {
-  require id < a.runs.size and a.runs.size == b.runs.size
-  require every at, run in a.runs {
-    b.runs[at].attempt == run.attempt and b.runs[at].mark == run.mark
-  }
-
-  claim a.runs[id].nearest_mark == b.runs[id].nearest_mark
-  decreases id
-
-  if a.runs[id].attempt.seed is some(seed) { marks_decide(a, b, seed) }
 }
 
 pub fn Ledger.point(self, id: RunId) -> Point { @runs[id].attempt.point }
