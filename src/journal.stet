@@ -164,7 +164,12 @@ pub fn Journal.set_mark(edit self, run: RunId, reason: Reason?) {
   proved require @contents.ledger.has_settled(run)
   proved require reason is not none or @contents.ledger.is_marked(run)
   claim if succeeds { @contents.ledger.runs[run].mark == reason }
-  claim if succeeds { Journal.record returned _ }
+  claim if succeeds {
+    match reason {
+      some(given) => Journal.record(event: :marked(Marked { run, reason: given })) returned _
+      none => Journal.record(event: :unmarked(Unmarked { run })) returned _
+    }
+  }
 
   match reason {
     some(given) => @record(:marked(Marked { run, reason: given }))

@@ -200,7 +200,7 @@ pub fn Ledger.standing_at(self, point: Point) -> List<RunId> {
 pub fn Ledger.answers_at(self, point: Point) -> List<Answer> {
   // These are all of the case's answers that stand, each as its run gave it.
   claim every run in @runs {
-    if run.attempt.point == point and run.answer() is some(answer) { result.has(answer) }
+    if run.stands_at(point) and run.outcome is some(:settled(answer)) { result.has(answer) }
   }
 
   claim every answer in result {
