@@ -1,8 +1,7 @@
 # Notes
 
 ## Open questions
-1. `--retry` can repeat a marked run, so after a `restore` one step may have two runs. If one of them is marked and the other stands, should the step count as diverged? For now it doesn't: it has an answer, so it's neither halved nor repeated.
-2. The journal and the four CSV files can't all change in one instant. So `withdraw` and `restore` empty the CSV files, make the change in the journal, and then write them. One that's killed or fails on the way may leave some empty until the next `withdraw`, `restore` or sweep. Is that better than a table that still shows a withdrawn answer? For now it's taken to be.
+None.
 
 ## Rules that must always hold
 1. Only a settled case seeds another.
@@ -17,6 +16,9 @@
 10. While a run is marked, no answer with it in its chain is in a table or seeds a new run.
 11. Withdrawing loses nothing: marking an unmarked run and restoring it at once gives back exactly the same results and chains.
 12. A withdrawal or a restoration survives a kill or a power cut once it's printed, and is never half made.
+13. A command that's killed may leave empty CSV files, but none that contradicts a mark.
+14. Every line of the polar after the first is five plain numbers.
+15. A line of the polar has the speed, angle, lift and drag of the run that it names.
 
 ## Other rules
 - Speeds, angles, lift and drag have nine decimal places, and lie within about 9 billion of zero. The solver's lift and drag are rounded to fit, and count only if no unconverged residual follows them.
@@ -28,7 +30,7 @@
 - Tolerances are absolute, and lift and drag each have their own. A difference of exactly the tolerance is agreement. Where all of a case's answers agree, its cell has the first to settle.
 - Answers beyond `--branches` are kept and reported, but seed nothing. Withdrawn answers take no place there, so one that only agreed with a withdrawn answer may seed.
 - A settled run is withdrawn while it, or any run in its chain, is marked, and otherwise it stands. Only a settled run can be marked, even one that's already withdrawn, and marking it again replaces its reason. Restored runs come back in the order that they first settled.
-- A marked run's step or cold start counts as diverged, unless another run of it stands. Other withdrawn runs count against no case.
+- A marked run's step or cold start counts as diverged, unless another run of it stands, as after `--retry` and `restore`. A step with a run that stands has been crossed, so it's neither halved nor repeated. Other withdrawn runs count against no case.
 - A reason is kept as it's typed. It can't be blank, or have a control character, which is one in Unicode's category Cc. One that looks like an option is given as `--reason=-x`.
 - A refused `withdraw` or `restore` changes no file, and neither does `--dry-run`. Neither command waits for a killed sweep's solvers, whose runs stay unfinished until the next sweep.
 - A check that never settles isn't a disagreement. Its runs are in runs.csv and the case's ancestry.
@@ -42,3 +44,5 @@
 - A run whose solver exits within 10 ms before the sweep is signaled counts as interrupted, whatever its exit code, since a batch system signals both.
 - A sweep waits for a killed sweep's solvers by a lock that each inherits as descriptor 3. They get the killed sweep's `--grace`, counted afresh from its end, and what they print on standard output from then on is lost.
 - The CSV files are written when a sweep ends, and by `withdraw` and `restore`. Those two and `report` use the latest sweep's grid and tolerances.
+- `polar` has one line for each solved case on the latest sweep's grid, from the first to settle of its runs that stand, even if others disagree. That may not be the one with the lowest number.
+- `polar --speed` never rounds. A number that no grid could have, such as 0.4000000001 or 1e10, is a speed that isn't on the grid, and is named as it was typed. `nan` and `inf` aren't numbers.
