@@ -10,6 +10,7 @@ import ./journal { Contents, Journal }
 import ./ledger { Ledger }
 import ./marks { MarkChange, RestoreOptions, RunNumber, WithdrawOptions }
 import ./options { RunOptions }
+import ./polar { Polar }
 import ./report { Report, Sheet }
 import ./study { Study }
 import ./sweep { Sweep }
@@ -22,6 +23,7 @@ type Action =
   | run(folder: cli.File, RunOptions)        // solve a grid of cases
   | report(folder: cli.File)                 // print the results so far
   | ancestry(folder: cli.File, case: Point)  // print how each answer at SPEED,ANGLE was reached
+  | polar(folder: cli.File)                  // print each solved case's lift and drag as CSV
   // take out a run and all that grew from it
   | withdraw(folder: cli.File, run: RunNumber, WithdrawOptions)
   | restore(folder: cli.File, run: RunNumber, RestoreOptions)  // lift a run's own mark
@@ -97,6 +99,11 @@ fn print_saved(study: Study, text_of: fn(Report) -> Text) -> u8 {
   0
 }
 
+fn print_polar(study: Study) -> u8 {
+  if not io.exists(study.journal()) { fail no_sweep() }
+  print_saved(study, saved => Polar { ledger: saved.ledger, grid: saved.grid }.csv())
+}
+
 fn change_mark(study: Study, change: MarkChange) -> u8 {
   claim if change.is_dry_run { carry_out never called }
   claim never uses files except [files.read, carry_out]
@@ -147,6 +154,7 @@ fn perform(action: Action) -> u8 {
     :report(folder) => print_saved(Study { top: folder.path() }, saved => saved.summary())
     :ancestry(folder, point) =>
       print_saved(Study { top: folder.path() }, saved => saved.ancestry(point))
+    :polar(folder) => print_polar(Study { top: folder.path() })
     :withdraw(folder, run, options) => change_mark(
       Study { top: folder.path() },
       MarkChange { run, reason: options.reason, is_dry_run: options.dry_run },

@@ -166,6 +166,24 @@ fn check_tables(settings: Settings, results: [Solved], summary: Str) -> Bool {
   unsolved.is_empty()
 }
 
+// The polar as it should be, going by the order in which the journal's runs ended.
+fn expected_polar(settings: Settings, results: [Solved]) -> Text {
+  journal = read_file("wing/journal.jsonl") else panic("the journal is missing")
+  by_end = results.sorted_by(
+    each => journal.find_bytes("\"ended\",\"run\":{each.id},") else panic("the run has ended")
+  )
+
+  var text = "speed,angle,lift,drag,run\n"
+  for speed in settings.speed_list() {
+    for angle in settings.angle_list() {
+      first = by_end.first_where(each => each.speed == speed and each.angle == angle) else continue
+      text.add("{speed},{angle},{first.levels.lift_text()},{first.levels.drag_text()},{first.id}\n")
+    }
+  }
+
+  text
+}
+
 test "a sweep tells the truth, whatever its grid, its solver, its interruptions and its marks" (
   behaviors: Behaviors,
   interruptions: Interruptions,
@@ -190,6 +208,7 @@ test "a sweep tells the truth, whatever its grid, its solver, its interruptions 
       is_complete = check_tables(settings, results, process.stdout())
       expect exit_code == if is_complete { 0 } else { 3 }
       expect run_command("report wing").stdout == process.stdout()
+      expect run_command("polar wing").stdout == expected_polar(settings, results)
 
       disputed = results.filter(each => is_disputed(answers_at(results, each.speed, each.angle)))
       expect sheet("disagreements").map(row => row[0]).sorted()

@@ -1,0 +1,168 @@
+import io
+import system
+import tasks
+import server/scenarios { CommandResult, read_file, run_command, start_command, wait, write_file }
+import ./helpers { add_run, at, grid_of, lift_of, set_mark }
+import ./ledger { Attempt }
+import ./main as command
+import ./outcomes { Outcome }
+
+with scenarios
+
+const heading = "speed,angle,lift,drag,run\n"
+
+fn polar_of(ledger: Ledger, speeds: Str, angles: Str) -> Text {
+  grid = grid_of(speeds, angles)
+  Polar { ledger, grid }.csv()
+}
+
+test "lines rise by speed and then by angle, as numbers and not as text" {
+  var ledger = Ledger()
+  for point in [at(10, 10), at(9, 10), at(10, -2), at(9, -10), at(9, 9), at(9, -2)] {
+    _ = add_run(edit ledger, point, none, lift_of(1))
+  }
+
+  expect polar_of(ledger, "10,9", "10,9,-2,-10") == """
+    speed,angle,lift,drag,run
+    9,-10,1,0.01,3
+    9,-2,1,0.01,5
+    9,9,1,0.01,4
+    9,10,1,0.01,1
+    10,-2,1,0.01,2
+    10,10,1,0.01,0
+
+    """
+}
+
+test "a case's line is from the first to settle of its runs that stand, even if others disagree" {
+  var ledger = Ledger()
+  slow = ledger.start(Attempt { point: at(1, 0), seed: none })
+  quick = add_run(edit ledger, at(1, 0), none, lift_of(1.4))
+  _ = add_run(edit ledger, at(1, 0), quick, lift_of(1.4))
+  ledger.end(slow, :settled(Answer { lift: 0.9, drag: 0.2 }))
+  expect polar_of(ledger, "1", "0") == "{heading}1,0,1.4,0.01,1\n"
+
+  set_mark(edit ledger, quick, "wrong mesh")
+  expect polar_of(ledger, "1", "0") == "{heading}1,0,0.9,0.2,0\n"
+
+  set_mark(edit ledger, quick, none)
+  expect polar_of(ledger, "1", "0") == "{heading}1,0,1.4,0.01,1\n"
+}
+
+test "a case that's unsolved or off the grid has no line" {
+  var ledger = Ledger()
+  _ = add_run(edit ledger, at(1, 0), none, each(Outcome.failed(:diverged), Outcome.interrupted))
+  _ = ledger.start(Attempt { point: at(1, 2), seed: none })
+  _ = add_run(edit ledger, each(at(1, 1), at(2, 0)), none, lift_of(1))
+  expect polar_of(ledger, "1", "0,2,4") == heading
+}
+
+test "the largest and smallest numbers are written out in full" {
+  var ledger = Ledger()
+  _ = add_run(edit ledger, at(9e9, -1e-9), none, :settled(Answer { lift: -9e9, drag: 1e-9 }))
+  expect polar_of(ledger, "9e9", "-1e-9")
+    == "{heading}9000000000,-0.000000001,-9000000000,0.000000001,0\n"
+}
+
+// The rest run the real main. A lift's last digit is that of its run's number. At speed 0.6, a run
+// diverges at angle 2, or if its seed is from speed 0.4.
+fn solver() -> u8 {
+  arguments = Env.args()
+  angle = arguments[1].to_int() else panic("the angles are whole")
+  lift = "{angle + 1}.00{arguments[2].last_bytes(1)}"
+  _ = tasks.sleep(10s)
+  {
+    if arguments[0] == "0.4" { io.save("{arguments[2]}/slow", "", durable: false) }
+    has_slow_seed = arguments.size > 3 and io.exists("{arguments[3]}/slow")
+    io.write_stdout(match arguments[0].text() {
+      "0.4" => "residual 1e-7\nlift {lift}\ndrag 0.020\n"
+      "0.5" => "residual 1e-7\nlift {lift}\ndrag 0.025\n"
+      _ if angle == 2 or has_slow_seed => "residual nan\n"
+      else => "residual 1e-7\nlift {lift}\ndrag 3e-2\n"
+    })
+  } catch _ {
+    return 1
+  }
+
+  0
+}
+
+fn with_solver(scene: fn()) {
+  scenarios.run(command.main, autostart: false, other_programs: _ => solver(), scene)
+}
+
+const sweep = "run wing --solver cfd --speeds 0.6,0.4 --angles 2,0,-2 --halvings 1"
+const slow_lines = "0.4,-2,-1.005,0.02,5\n0.4,0,1,0.02,0\n0.4,2,3.004,0.02,4\n"
+const fast_lines = "0.6,-2,-1.009,0.03,9\n0.6,0,1.003,0.03,3\n"
+
+fn with_swept_wing(scene: fn()) {
+  with_solver(() => {
+    result = run_command(sweep)
+    expect result.exit_code == 3 and result.stdout == """
+      Lift
+      angle\\speed  0.4     0.6
+      -2           -1.005  -1.009
+      0            1       1.003
+      2            3.004
+
+      Drag
+      angle\\speed  0.4   0.6
+      -2           0.02  0.03
+      0            0.02  0.03
+      2            0.02
+
+      Unsolved (speed,angle): 0.6,2
+      Solved 5 of 6 cases in 22 runs, with 0 disagreements.
+
+      """
+    scene()
+  })
+}
+
+fn listing(lines: Str) -> CommandResult { CommandResult { stdout: "{heading}{lines}" } }
+
+test "the polar has the solved cases of a sweep, and not its halfway cases" {
+  with_swept_wing(() => {
+    expect run_command("polar wing") == listing(slow_lines + fast_lines)
+  })
+}
+
+test "the polar uses the latest sweep's grid" {
+  with_swept_wing(() => {
+    _ = run_command("run wing --solver cfd --speeds 0.5,0.6 --angles 0 --check off")
+    expect run_command("polar wing") == listing("0.5,0,1.002,0.025,2\n0.6,0,1.003,0.03,3\n")
+  })
+}
+
+test "during a sweep, the polar has the results so far, which may be none" {
+  with_solver(() => {
+    process = start_command(sweep)
+    wait(5s)
+    expect run_command("polar wing") == listing("")
+    wait(10s)
+    expect run_command("polar wing") == listing("0.4,0,1,0.02,0\n")
+    expect process.wait_for_exit(1h) == 3
+    expect run_command("polar wing") == listing(slow_lines + fast_lines)
+  })
+}
+
+test "the polar is read from the journal, and mends neither a torn line nor an empty table" {
+  with_swept_wing(() => {
+    journal = (read_file("wing/journal.jsonl") else panic("it was swept")) + `{"event":"mar`
+    write_file("wing/journal.jsonl", journal)
+    write_file("wing/lift.csv", "")
+    expect run_command("polar wing") == listing(slow_lines + fast_lines)
+    expect read_file("wing/journal.jsonl") == journal and read_file("wing/lift.csv") == ""
+  })
+}
+
+test "a folder with no sweep has no polar" {
+  with_solver(() => {
+    write_file("unused/notes", "")
+    write_file("empty/journal.jsonl", "")
+    folder = each("missing", "unused", "empty")
+    expect run_command("polar {folder}")
+      == CommandResult { exit_code: 1, stderr: "neighbor: no sweep has begun in this folder\n" }
+    expect (read_file("{folder}/journal.jsonl") is none) == (folder != "empty")
+  })
+}
