@@ -10,7 +10,7 @@ import ./journal { Contents, Journal }
 import ./ledger { Ledger }
 import ./marks { MarkChange, RestoreOptions, RunNumber, WithdrawOptions }
 import ./options { RunOptions }
-import ./polar { Polar }
+import ./polar { PolarOptions }
 import ./report { Report, Sheet }
 import ./study { Study }
 import ./sweep { Sweep }
@@ -23,7 +23,7 @@ type Action =
   | run(folder: cli.File, RunOptions)        // solve a grid of cases
   | report(folder: cli.File)                 // print the results so far
   | ancestry(folder: cli.File, case: Point)  // print how each answer at SPEED,ANGLE was reached
-  | polar(folder: cli.File)                  // print each solved case's lift and drag as CSV
+  | polar(folder: cli.File, PolarOptions)    // print each solved case's lift and drag as CSV
   // take out a run and all that grew from it
   | withdraw(folder: cli.File, run: RunNumber, WithdrawOptions)
   | restore(folder: cli.File, run: RunNumber, RestoreOptions)  // lift a run's own mark
@@ -93,15 +93,15 @@ fn report_of(saved: Contents) -> Report {
   Report { ledger: saved.ledger, grid: setup.grid, tolerance: setup.tolerance }
 }
 
-fn print_saved(study: Study, text_of: fn(Report) -> Text) -> u8 {
+fn print_saved<E>(study: Study, text_of: fn(Report) -> Text fails E) -> u8 {
   saved = journal.load(study.journal())
   io.write_stdout(text_of(report_of(saved)))
   0
 }
 
-fn print_polar(study: Study) -> u8 {
+fn print_polar(study: Study, options: PolarOptions) -> u8 {
   if not io.exists(study.journal()) { fail no_sweep() }
-  print_saved(study, saved => Polar { ledger: saved.ledger, grid: saved.grid }.csv())
+  print_saved(study, saved => options.polar(saved).csv())
 }
 
 fn change_mark(study: Study, change: MarkChange) -> u8 {
@@ -154,7 +154,7 @@ fn perform(action: Action) -> u8 {
     :report(folder) => print_saved(Study { top: folder.path() }, saved => saved.summary())
     :ancestry(folder, point) =>
       print_saved(Study { top: folder.path() }, saved => saved.ancestry(point))
-    :polar(folder) => print_polar(Study { top: folder.path() })
+    :polar(folder, options) => print_polar(Study { top: folder.path() }, options)
     :withdraw(folder, run, options) => change_mark(
       Study { top: folder.path() },
       MarkChange { run, reason: options.reason, is_dry_run: options.dry_run },

@@ -13,7 +13,7 @@ const heading = "speed,angle,lift,drag,run\n"
 
 fn polar_of(ledger: Ledger, speeds: Str, angles: Str) -> Text {
   grid = grid_of(speeds, angles)
-  Polar { ledger, grid }.csv()
+  Polar { ledger, grid, speed: none }.csv()
 }
 
 test "lines rise by speed and then by angle, as numbers and not as text" {
@@ -127,10 +127,71 @@ test "the polar has the solved cases of a sweep, and not its halfway cases" {
   })
 }
 
+test "--speed keeps one speed's lines, however it's spelled" {
+  with_swept_wing(() => {
+    for speed in ["0.6", "0.60", ".6", "+0.6", "6e-1", "0.600000000000000"] {
+      expect run_command("polar wing --speed {speed}") == listing(fast_lines)
+    }
+  })
+}
+
+test "a speed that isn't on the grid is named, even if it has halfway cases or no grid could have it" {
+  with_swept_wing(() => {
+    for speed in ["0.5", "0.50", "-0.4", "0.4000000001", "1e10", "1e999", "1e-999"] {
+      expect run_command("polar wing --speed {speed}")
+        == CommandResult { exit_code: 1, stderr: "neighbor: speed {speed} isn't on the grid\n" }
+    }
+  })
+}
+
+test "a speed that isn't a number is a wrong option, with a sweep or without" {
+  folder = each("wing", "missing")
+  with_swept_wing(() => {
+    for speed in ["fast", "''", "nan", "inf", "0.4,0.6", "0.4:0.6:0.2", "0.4x", "1e", "."] {
+      expect run_command("polar {folder} --speed {speed}") == CommandResult {
+        exit_code: 2,
+        stderr: "neighbor: --speed must be a number (see --help)\n",
+      }
+    }
+  })
+}
+
+test "a withdrawn run's line goes to the next run that stands, and comes back when it's restored" {
+  with_swept_wing(() => {
+    expect run_command(`withdraw wing 5 --reason "wrong mesh"`).stdout == """
+      Withdrew 4 answers.
+
+      Lift
+      angle\\speed  0.4    0.6
+      -2           -1     -1.009
+      0            1      1.003
+      2            3.004
+
+      Drag
+      angle\\speed  0.4   0.6
+      -2           0.02  0.03
+      0            0.02  0.03
+      2            0.02
+
+      Withdrawn run 5 at 0.4,-2: wrong mesh
+      Unsolved (speed,angle): 0.6,2
+      Solved 5 of 6 cases in 22 runs, with 0 disagreements.
+
+      """
+    expect run_command("polar wing --speed 0.4")
+      == listing("0.4,-2,-1,0.02,20\n0.4,0,1,0.02,0\n0.4,2,3.004,0.02,4\n")
+
+    _ = run_command("restore wing 5")
+    expect run_command("polar wing --speed 0.4") == listing(slow_lines)
+  })
+}
+
 test "the polar uses the latest sweep's grid" {
   with_swept_wing(() => {
     _ = run_command("run wing --solver cfd --speeds 0.5,0.6 --angles 0 --check off")
     expect run_command("polar wing") == listing("0.5,0,1.002,0.025,2\n0.6,0,1.003,0.03,3\n")
+    expect run_command("polar wing --speed 0.5") == listing("0.5,0,1.002,0.025,2\n")
+    expect run_command("polar wing --speed 0.4").exit_code == 1
   })
 }
 
@@ -141,6 +202,7 @@ test "during a sweep, the polar has the results so far, which may be none" {
     expect run_command("polar wing") == listing("")
     wait(10s)
     expect run_command("polar wing") == listing("0.4,0,1,0.02,0\n")
+    expect run_command("polar wing --speed 0.6") == listing("")
     expect process.wait_for_exit(1h) == 3
     expect run_command("polar wing") == listing(slow_lines + fast_lines)
   })
@@ -161,7 +223,7 @@ test "a folder with no sweep has no polar" {
     write_file("unused/notes", "")
     write_file("empty/journal.jsonl", "")
     folder = each("missing", "unused", "empty")
-    expect run_command("polar {folder}")
+    expect run_command("polar {folder} {each("", "--speed 0.4")}")
       == CommandResult { exit_code: 1, stderr: "neighbor: no sweep has begun in this folder\n" }
     expect (read_file("{folder}/journal.jsonl") is none) == (folder != "empty")
   })
