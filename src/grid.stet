@@ -3,7 +3,20 @@
 // Numbers are exact decimals, so that 0.1 + 0.2 names the same case as 0.3.
 pub type Number = Decimal(9)
 
-pub fn show(number: Number) -> Text { number.text().without_trailing_zeros() }
+// Digits, with perhaps a minus sign before them and one point among them.
+spec fn is_plain_number(text: [u8]) -> Bool {
+  text.size > 0 and text[text.size - 1].is_digit() and every at, byte in text {
+    byte.is_digit()
+      or (byte == '-' and at == 0)
+      or (byte == '.' and at > 0 and text[at - 1].is_digit() and not text[..at].has('.'))
+  }
+}
+
+pub fn show(number: Number) -> Text {
+  claim is_plain_number(result)
+
+  number.text().without_trailing_zeros()
+}
 
 // How far apart two numbers are, counted in their last decimal place.
 pub fn distance(a: Number, b: Number) -> i128 {
@@ -18,6 +31,10 @@ fn middle(a: Number, b: Number) -> Number {
 }
 
 pub data Point { speed: Number, angle: Number }
+
+pub spec fn Point.precedes(self, other: Point) -> Bool {
+  @speed < other.speed or (@speed == other.speed and @angle < other.angle)
+}
 
 pub Point is Shown {
   fn text(self) -> Text { "{show(@speed)},{show(@angle)}" }
@@ -40,6 +57,9 @@ pub fn halfway(a: Point, b: Point) -> Point? {
 
 // The values along one side of the grid, in rising order and with no repeats.
 pub type Axis { pub readonly values: List<Number> } where values.size > 0
+  claim every i in 0..@values.size {
+    every j in 0..i { @values[j] < @values[i] }
+  }
 
 pub Axis is Shown {
   fn text(self) -> Text { @values.map(value => show(value)).join(",") }
@@ -87,6 +107,14 @@ fn Axis.beside(self, value: Number) -> List<Number> {
 pub data Grid { speeds: Axis, angles: Axis }
 
 pub fn Grid.points(self) -> List<Point> {
+  claim every point: Point {
+    result.has(point) == (@speeds.values.has(point.speed) and @angles.values.has(point.angle))
+  }
+
+  claim every i in 0..result.size {
+    every j in 0..i { result[j].precedes(result[i]) }
+  }
+
   @speeds.values.flat_map(speed => @angles.values.map(angle => Point { speed, angle }))
 }
 

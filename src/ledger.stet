@@ -76,6 +76,9 @@ pub type Ledger {
     }
   }
 
+  // It has them in the order that they settled.
+  claim every _, ids in @settled_by_point { ids == @settled.filter(id => ids.has(id)) }
+
   // No run is forgotten or given another seed, and no outcome is changed.
   claim every method {
     @runs.size >= old @runs.size and every id, run in old @runs {
@@ -129,6 +132,12 @@ pub fn Ledger.end(edit self, id: RunId, outcome: Outcome) {
 
   @runs[id].outcome = outcome
   if outcome is :settled(_) {
+    spec earlier = @settled
+    spec same_case = @settled_by_point.get(@runs[id].attempt.point) else []
+    prove not earlier.has(id)
+    prove same_case == earlier.filter(each => same_case.has(each))
+    proof filter_same(earlier, each => same_case.has(each), each => (same_case + [id]).has(each))
+
     @settled.push(id)
     @settled_by_point.get_or_insert(@runs[id].attempt.point, []).push(id)
   }
@@ -192,9 +201,18 @@ pub fn Ledger.standing_at(self, point: Point) -> List<RunId> {
   claim every id, run in @runs { result.has(id) == run.stands_at(point) }
   claim every id in result { id < @runs.size }
   claim result.all_distinct(id => id)
+  claim result == @settled.filter(id => @runs[id].stands_at(point))
 
   ids = @settled_by_point.get(point) else return []
+  proof filter_twice(@settled, id => ids.has(id), id => @stands(id))
+  proof filter_same(@settled, id => ids.has(id) and @stands(id), id => @runs[id].stands_at(point))
   ids.filter(id => @stands(id))
+}
+
+proof fn filter_twice(ids: [RunId], first: fn(RunId) -> Bool, second: fn(RunId) -> Bool) {
+  claim ids.filter(first).filter(second) == ids.filter(id => first(id) and second(id))
+
+  if not ids.is_empty() { filter_twice(ids[..ids.size - 1], first, second) }
 }
 
 pub fn Ledger.answers_at(self, point: Point) -> List<Answer> {

@@ -100,6 +100,13 @@ fn print_saved<E>(study: Study, text_of: fn(Report) -> Text fails E) -> u8 {
 }
 
 fn print_polar(study: Study, options: PolarOptions) -> u8 {
+  claim never uses files except [files.read]
+  claim if succeeds {
+    result == 0 and any journal.load(path) returned saved {
+      path == study.journal() and io.printed() == options.polar(report_of(saved)).csv()
+    }
+  }
+
   if not io.exists(study.journal()) { fail no_sweep() }
   print_saved(study, saved => options.polar(saved).csv())
 }
