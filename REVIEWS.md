@@ -1,0 +1,45 @@
+# Reviews
+
+## 2027-01-08, of 7645cdf
+One bug, which needs a folder to be replaced while its solvers are still alive.
+
+### Tried
+I read all of the program's modules, and ran the built program with real solvers.
+- **Planning.** 240 random sweeps in 60 folders, with changing grids and options, hysteresis, divergence, `--retry`, withdrawals and restorations. A separate model of the journal agreed on the exit codes, the cold starts, the approaches and the polar. Repeating a sweep ran nothing more.
+- **Stopping.** At a terminal: Ctrl-C once, twice and through `tee`, Ctrl-\\, a hangup, and TERM and KILL to the whole job, with a solver that closes descriptor 3. Each time the solver cleaned up, and the next sweep waited for it. A sweep under `nohup` ignores a hangup.
+- **Text.** Odd spellings and extremes of residuals, lifts, options, `--speed`, run numbers and reasons. CR LF, no last newline, a line of 300 MB, 20 million lines, and output that comes after the wrapper has exited.
+- **Files.** A journal cut short at six places, or replaced during a sweep. Other commands during a sweep. A folder reached by a link, or with a name that isn't UTF-8. Links, pipes and sockets in a solution.
+- **Size.** 3,003 cases took 10,005 runs and 19 s, and withdrawing them all took 0.25 s. 1,000 licenses work.
+
+### Bug: a solver from a replaced folder overwrites a new sweep's solution, which then seeds others
+Save this as `s`, and make it executable. Its solution is just the number of its wing.
+
+    #!/bin/sh
+    wing=$WING; [ -z "$4" ] || wing=$(cat "$4/solution")
+    sleep "$PAUSE"
+    echo "$wing" > "$3/solution"
+    printf 'residual 0\nlift %s\ndrag 1\n' "$wing"
+
+Start on wing 1, set that folder aside, and start again on wing 2:
+
+    WING=1 PAUSE=3 tmp/main run wing --solver ./s --speeds 1 --angles 0 &
+    sleep 0.5; mv wing wing.old
+    WING=2 PAUSE=0 tmp/main run wing --solver ./s --speeds 1 --angles 0
+    wait
+    WING=2 PAUSE=0 tmp/main run wing --solver ./s --speeds 1 --angles 0,1 --check off
+
+**Right:** a lift of 2 at both angles, or else a refusal. The solver keeps to README.md, and every run in the new journal is of wing 2. SPEC.md says that only a settled case may seed another, and that every result lists its exact chain of seeds.
+
+**Seen:** the lift is 2 at angle 0 and **1** at angle 1, with exit code 0 and no warning. `ancestry wing 1,1` says that it grew from run 0, whose lift is 2. It really grew from the old sweep's run, which is in no chain. The old sweep does exit with 1, saying that its journal has changed, but the new one is never told.
+
+`rm -r wing` in place of `mv` lets the old solver overwrite a solution too. So does `kill -9` of the sweep, `rm -r wing` and a new sweep at once, if the solver writes a checkpoint 2 s into its `--grace`. The new sweep didn't wait for that solver, and its settled run 0 was left holding the unconverged checkpoint.
+
+### For the owner to decide
+README.md or NOTES.md allows each of these, or leaves it open. I saw each one, and each could hurt.
+1. **Should a last lift or drag with an extra word fail its run, as a residual does?** After `lift 0.5` and `drag 0.1`, the lines `lift 0.7 (corrected)` and `drag nan (overflow)` are ignored, and the run settles with 0.5 and 0.1. So is `residual nan` after a progress meter's carriage return, as in `working 99%\rresidual nan`.
+2. **Should a seed's folder be checked for changes?** With its solution deleted, as by a purge of a scratch disk, it's still handed out. A solver that then starts cold is listed with the seed's chain.
+3. **Should a folder be tied to more than the spelling of `--solver`?** `./ok.sh` from another working folder was a different program. Its answers joined the table with no warning.
+4. **Should a run that dips in and out of convergence be stopped?** One that alternates between 1e-3 and 9e-7 was still going after 6,000 residuals, with `--patience` at 200. Without `--time-limit` its sweep never ends, though rule 6 in NOTES.md says that a sweep does.
+5. **Is 10 ms long enough for a batch system's signals?** A wrapper got SIGTERM 100 ms before its sweep, and exited with 0. Its run "ended without converging", and the next sweep didn't repeat it.
+6. **Should a torn last line of the journal be reported?** With just its last byte cut off, as by a bad copy, a journal lost its last mark. `report` showed the five withdrawn answers again, with no warning.
+7. **Should links out of the folder be allowed, or README.md say that they aren't?** With runs/ linked to a scratch disk, a sweep fails with "access is denied". So does `withdraw`, with lift.csv linked elsewhere.
