@@ -228,3 +228,49 @@ test "a folder with no sweep has no polar" {
     expect (read_file("{folder}/journal.jsonl") is none) == (folder != "empty")
   })
 }
+
+// The wing stalls on its way down to angle 0, and stays stalled on its way back up.
+fn stalling_solver() -> u8 {
+  arguments = Env.args()
+  {
+    var lift = "1.4"
+    if arguments.size > 3 and arguments[1] == "0" {
+      lift = "0.9"
+      io.save("{arguments[2]}/stalled", "", durable: false)
+    }
+
+    if arguments.size > 3 and io.exists("{arguments[3]}/stalled") { lift = "1.405" }
+    io.write_stdout("residual 1e-7\nlift {lift}\ndrag 0.02\n")
+  } catch _ {
+    return 1
+  }
+
+  0
+}
+
+test "the polar keeps both sides of a disagreement, and leaves out an answer that only agrees" {
+  scenarios.run(command.main, autostart: false, other_programs: _ => stalling_solver(), () => {
+    result = run_command("run wing --solver cfd --speeds 0.4 --angles 0,2")
+    expect result.exit_code == 0 and result.stdout == """
+      Lift
+      angle\\speed  0.4
+      0            1.4 | 0.9
+      2            1.4
+
+      Drag
+      angle\\speed  0.4
+      0            0.02 | 0.02
+      2            0.02
+
+      Disagreements
+      run  speed  angle  lift  drag  approach
+      0    0.4    0      1.4   0.02  from a cold start
+      2    0.4    0      0.9   0.02  down from angle 2
+
+      Solved 2 of 2 cases in 4 runs, with 1 disagreement.
+
+      """
+    expect run_command("polar wing")
+      == listing("0.4,0,1.4,0.02,0\n0.4,0,0.9,0.02,2\n0.4,2,1.4,0.02,1\n")
+  })
+}
