@@ -166,18 +166,27 @@ fn check_tables(settings: Settings, results: [Solved], summary: Str) -> Bool {
   unsolved.is_empty()
 }
 
-// The polar as it should be, going by the order in which the journal's runs ended.
+// The polar has the answers that were saved in the tables. Which run each names goes by the order
+// in which the journal's runs ended.
 fn expected_polar(settings: Settings, results: [Solved]) -> Text {
   journal = read_file("wing/journal.jsonl") else panic("the journal is missing")
   by_end = results.sorted_by(
     each => journal.find_bytes("\"ended\",\"run\":{each.id},") else panic("the run has ended")
   )
 
+  (lift_table, drag_table) = (sheet("lift"), sheet("drag"))
   var text = "speed,angle,lift,drag,run\n"
-  for speed in settings.speed_list() {
-    for angle in settings.angle_list() {
-      first = by_end.first_where(each => each.speed == speed and each.angle == angle) else continue
-      text.add("{speed},{angle},{first.levels.lift_text()},{first.levels.drag_text()},{first.id}\n")
+  for column, speed in settings.speed_list() {
+    for row, angle in settings.angle_list() {
+      if lift_table[row][column + 1] == "" { continue }
+      runs = by_end.filter(each => each.speed == speed and each.angle == angle)
+      drags = drag_table[row][column + 1].split_text(" | ").list()
+      for at, lift in lift_table[row][column + 1].split_text(" | ").list() {
+        first = runs.first_where(
+          each => each.levels.lift_text() == lift and each.levels.drag_text() == drags[at]
+        ) else panic("no run of this case gave that answer")
+        text.add("{speed},{angle},{lift},{drags[at]},{first.id}\n")
+      }
     }
   }
 
