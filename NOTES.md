@@ -19,6 +19,7 @@ None.
 13. A command that's killed may leave empty CSV files, but none that contradicts a mark.
 14. Every line of the polar after the first is five plain numbers.
 15. A line of the polar has the speed, angle, lift and drag of the run that it names.
+16. The polar has exactly the answers that the tables have, so it keeps both sides of a disagreement.
 
 ## Other rules
 - Speeds, angles, lift and drag have nine decimal places, and lie within about 9 billion of zero. The solver's lift and drag are rounded to fit, and count only if no unconverged residual follows them.
@@ -43,6 +44,6 @@ None.
 - A solver's standard output is a pipe, so one that prints a lot has to wait while the sweep is suspended, as by Ctrl-Z.
 - A run whose solver exits within 10 ms before the sweep is signaled counts as interrupted, whatever its exit code, since a batch system signals both.
 - A sweep waits for a killed sweep's solvers by a lock that each inherits as descriptor 3. They get the killed sweep's `--grace`, counted afresh from its end, and what they print on standard output from then on is lost.
-- The CSV files are written when a sweep ends, and by `withdraw` and `restore`. Those two and `report` use the latest sweep's grid and tolerances.
-- `polar` has one line for each solved case on the latest sweep's grid, from the first to settle of its runs that stand, even if others disagree. That may not be the one with the lowest number.
+- The CSV files are written when a sweep ends, and by `withdraw` and `restore`. Those two, `report` and `polar` use the latest sweep's grid and tolerances.
+- The run that a line of the polar names is the first to settle with its answer, which may not be the one with the lowest number.
 - `polar --speed` never rounds. A number that no grid could have, such as 0.4000000001 or 1e10, is a speed that isn't on the grid, and is named as it was typed. `nan` and `inf` aren't numbers.

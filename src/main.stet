@@ -23,7 +23,7 @@ type Action =
   | run(folder: cli.File, RunOptions)        // solve a grid of cases
   | report(folder: cli.File)                 // print the results so far
   | ancestry(folder: cli.File, case: Point)  // print how each answer at SPEED,ANGLE was reached
-  | polar(folder: cli.File, PolarOptions)    // print each solved case's lift and drag as CSV
+  | polar(folder: cli.File, PolarOptions)    // print each answer's lift and drag as CSV
   // take out a run and all that grew from it
   | withdraw(folder: cli.File, run: RunNumber, WithdrawOptions)
   | restore(folder: cli.File, run: RunNumber, RestoreOptions)  // lift a run's own mark

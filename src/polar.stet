@@ -2,8 +2,8 @@
 import cli
 import error
 import ./answers { Answer }
-import ./grid { Grid, Number, Point, show }
-import ./ledger { Ledger, RunId }
+import ./grid { Number, Point, show }
+import ./ledger { RunId }
 import ./report { Report }
 
 // It's kept as it was typed, since a number that's too large or too fine for a Number is only a
@@ -33,7 +33,7 @@ pub data PolarOptions {
 pub PolarOptions is cli.Cli { speed as "--speed N" }
 
 // If there's a speed, only its cases are listed.
-pub data Polar { ledger: read Ledger, grid: read Grid, speed: Number? }
+pub data Polar { report: read Report, speed: Number? }
 
 // Fails if the speed that's asked for isn't on the grid.
 pub fn PolarOptions.polar(self, report: Report) -> Polar {
@@ -41,25 +41,24 @@ pub fn PolarOptions.polar(self, report: Report) -> Polar {
     == (@speed is some(given)
       and not any each in report.grid.speeds.values { Number.read(given.typed) == each })
   claim if succeeds {
-    identical(result.ledger, report.ledger) and result.grid == report.grid and match @speed {
+    identical(result.report, report) and match @speed {
       some(given) => result.speed is some(kept) and Number.read(given.typed) == kept
       none => result.speed is none
     }
   }
 
-  Report { ledger, grid, .. } = report
-  wanted = @speed else return Polar { ledger, grid, speed: none }
+  wanted = @speed else return Polar { report, speed: none }
   speed = Number.read(wanted.typed)
-  if not grid.speeds.values.any(each => each == speed) {
+  if not report.grid.speeds.values.any(each => each == speed) {
     fail error.other("speed {wanted} isn't on the grid")
   }
 
-  Polar { ledger, grid, speed }
+  Polar { report, speed }
 }
 
 spec fn Polar.covers(self, point: Point) -> Bool {
-  @grid.speeds.values.has(point.speed)
-    and @grid.angles.values.has(point.angle)
+  @report.grid.speeds.values.has(point.speed)
+    and @report.grid.angles.values.has(point.angle)
     and (@speed is none or @speed == point.speed)
 }
 
@@ -69,50 +68,70 @@ fn Polar.points(self) -> List<Point> {
     every j in 0..i { result[j].precedes(result[i]) }
   }
 
-  @grid.points().filter(point => @speed is none or point.speed == @speed)
+  @report.grid.points().filter(point => @speed is none or point.speed == @speed)
 }
 
-// One run for each solved case.
+// One run for each answer in the tables.
 fn Polar.runs(self) -> List<RunId> {
+  spec ledger = @report.ledger
+
   // Each is at a case that was asked for, and settled with no marked run in its chain.
   claim every id in result {
-    @ledger.has_settled(id)
-      and @covers(@ledger.point(id))
-      and every link in @ledger.chain(id) { @ledger.runs[link].mark is none }
+    ledger.has_settled(id)
+      and @covers(ledger.point(id))
+      and every link in ledger.chain(id) { ledger.runs[link].mark is none }
   }
 
-  // No solved case is left out.
-  claim every run in @ledger.runs {
-    if run.stands() and @covers(run.attempt.point) {
-      any id in result { @ledger.point(id) == run.attempt.point }
+  // Every answer that stands is within the tolerance of one of its case's lines.
+  claim every run in ledger.runs {
+    if run.answer() is some(answer) and @covers(run.attempt.point) {
+      any id in result {
+        ledger.point(id) == run.attempt.point
+          and ledger.runs[id].answer() is some(shown)
+          and @report.tolerance.agree(shown, answer)
+      }
     }
   }
 
-  // Each is the first to settle, of its case's runs that stand.
-  claim every id in result {
-    @ledger.settled.first_where(other => @ledger.runs[other].stands_at(@ledger.point(id))) == id
-  }
+  // A case's runs are exactly those behind its cell, in the cell's order.
+  claim result == @points().flat_map(point => @report.runs_shown_at(point))
 
-  // They rise by speed and then by angle, so no case comes twice.
+  // They rise by speed and then by angle.
   claim every i in 0..result.size {
-    every j in 0..i { @ledger.point(result[j]).precedes(@ledger.point(result[i])) }
+    every j in 0..i {
+      not ledger.point(result[i]).precedes(ledger.point(result[j]))
+    }
   }
 
-  solved = @points().filter(point => @ledger.is_solved(point))
-  solved.map(point => @ledger.standing_at(point)[0])
+  points = @points()
+  var ids = List<RunId>()
+  for at, point in points {
+    invariant every id in ids { ledger.stands(id) and points[..at].has(ledger.point(id)) }
+    invariant every done in points[..at] {
+      every id in @report.runs_shown_at(done) { ids.has(id) }
+    }
+
+    invariant every i in 0..ids.size {
+      every j in 0..i { not ledger.point(ids[i]).precedes(ledger.point(ids[j])) }
+    }
+
+    ids += @report.runs_shown_at(point)
+  }
+
+  ids
 }
 
 fn Polar.line(self, id: RunId) -> Text {
-  proved require @ledger.stands(id)
-  spec run = @ledger.runs[id]
+  proved require @report.ledger.stands(id)
+  spec run = @report.ledger.runs[id]
 
   // All four values are those of the run that it names.
   claim run.outcome is some(:settled(answer))
     and result
       == "{show(run.attempt.point.speed)},{show(run.attempt.point.angle)},{show(answer.lift)},{show(answer.drag)},{id}\n"
 
-  Point { speed, angle } = @ledger.point(id)
-  Answer { lift, drag } = @ledger.runs[id].answer() else panic("the run stands")
+  Point { speed, angle } = @report.ledger.point(id)
+  Answer { lift, drag } = @report.ledger.runs[id].answer() else panic("the run stands")
   "{show(speed)},{show(angle)},{show(lift)},{show(drag)},{id}\n"
 }
 

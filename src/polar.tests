@@ -2,8 +2,9 @@ import io
 import system
 import tasks
 import server/scenarios { CommandResult, read_file, run_command, start_command, wait, write_file }
+import ./answers { Tolerance }
 import ./helpers { add_run, at, grid_of, lift_of, set_mark }
-import ./ledger { Attempt }
+import ./ledger { Attempt, Ledger }
 import ./main as command
 import ./outcomes { Outcome }
 
@@ -13,7 +14,8 @@ const heading = "speed,angle,lift,drag,run\n"
 
 fn polar_of(ledger: Ledger, speeds: Str, angles: Str) -> Text {
   grid = grid_of(speeds, angles)
-  Polar { ledger, grid, speed: none }.csv()
+  report = Report { ledger, grid, tolerance: Tolerance { lift: 0.01, drag: 0.001 } }
+  Polar { report, speed: none }.csv()
 }
 
 test "lines rise by speed and then by angle, as numbers and not as text" {
@@ -34,19 +36,19 @@ test "lines rise by speed and then by angle, as numbers and not as text" {
     """
 }
 
-test "a case's line is from the first to settle of its runs that stand, even if others disagree" {
+test "each answer's line is from the first to settle of the standing runs that gave it" {
   var ledger = Ledger()
   slow = ledger.start(Attempt { point: at(1, 0), seed: none })
   quick = add_run(edit ledger, at(1, 0), none, lift_of(1.4))
   _ = add_run(edit ledger, at(1, 0), quick, lift_of(1.4))
   ledger.end(slow, :settled(Answer { lift: 0.9, drag: 0.2 }))
-  expect polar_of(ledger, "1", "0") == "{heading}1,0,1.4,0.01,1\n"
+  expect polar_of(ledger, "1", "0") == "{heading}1,0,1.4,0.01,1\n1,0,0.9,0.2,0\n"
 
   set_mark(edit ledger, quick, "wrong mesh")
   expect polar_of(ledger, "1", "0") == "{heading}1,0,0.9,0.2,0\n"
 
   set_mark(edit ledger, quick, none)
-  expect polar_of(ledger, "1", "0") == "{heading}1,0,1.4,0.01,1\n"
+  expect polar_of(ledger, "1", "0") == "{heading}1,0,1.4,0.01,1\n1,0,0.9,0.2,0\n"
 }
 
 test "a case that's unsolved or off the grid has no line" {

@@ -255,12 +255,28 @@ fn Report.listing(self, ids: [RunId]) -> Text {
 }
 
 // The first run to give each of the answers that a case's cell shows.
-fn Report.runs_shown_at(self, point: Point) -> List<RunId> {
+pub fn Report.runs_shown_at(self, point: Point) -> List<RunId> {
   claim result.size == @shown_at(point).size
   claim every at, id in result {
     id < @ledger.runs.size
       and @ledger.point(id) == point
       and @ledger.runs[id].answer() == @shown_at(point)[at]
+  }
+
+  claim every run in @ledger.runs {
+    if run.attempt.point == point and run.answer() is some(answer) {
+      any id in result {
+        @ledger.runs[id].answer() is some(shown) and @tolerance.agree(shown, answer)
+      }
+    }
+  }
+
+  // Each is the first to settle, of the case's standing runs with exactly that lift and drag.
+  claim every id in result {
+    id == @ledger.settled.first_where(other => {
+      @ledger.runs[other].stands_at(point)
+        and @ledger.runs[other].answer() == @ledger.runs[id].answer()
+    })
   }
 
   ids = @ledger.standing_at(point)
