@@ -355,3 +355,22 @@ test "an older journal keeps its outcomes, even for a run that printed no residu
       == "Run 0, from a cold start, ended without converging.\n"
   })
 }
+
+test "a first sweep refuses a folder where it would replace a table or a log" {
+  (name, text) = each(("lift.csv", "angle,tunnel\n0,0.21\n"), ("logs/0.out", "tunnel log\n"))
+  with_licenses(0, () => {
+    write_file("wing/{name}", text)
+    result = solve_printing("residual 1e-7\n{answer}")
+    expect saved(name) == text
+    expect result.exit_code == 1 and result.stdout == "" and result.stderr.contains(name)
+  })
+}
+
+test "other files are no obstacle to a first sweep" {
+  with_licenses(0, () => {
+    write_file("wing/tunnel.csv", "angle,tunnel\n0,0.21\n")
+    write_file("wing/mesh/lift.csv", "mine\n")
+    result = solve_printing("residual 1e-7\n{answer}")
+    expect result.exit_code == 0 and result.stdout == settled_in("1 run")
+  })
+}
