@@ -79,6 +79,11 @@ fn replay(lines: [u8]) -> Contents {
 // This takes no lock, so it can be called during a sweep.
 pub fn load(path: Path) -> Contents { replay(whole_lines(io.open(path).read_all())) }
 
+// Whether there's a journal with any event in it. This takes no lock either.
+pub fn has_begun(path: Path) -> Bool {
+  io.exists(path) and not whole_lines(io.open(path).read_all()).trim().is_empty()
+}
+
 // While a Journal is open, no other command can change its study.
 pub type Journal {
   file: io.Appender,

@@ -187,15 +187,31 @@ test "an old run's folder isn't used again after the journal is lost" {
   with_licenses(1, () => {
     _ = solve("--speeds 1 --angles 0")
     remove_file("wing/journal.jsonl")
-    expect solve("--speeds 1 --angles 0").stderr.ends_with("isn't in the journal\n")
+    expect solve("--speeds 1 --angles 0") == CommandResult {
+      exit_code: 1,
+      stderr: "neighbor: \"wing/lift.csv\" is in the way of a first sweep, so move it or use a new folder\n",
+    }
+  })
+}
+
+test "a sweep is refused if its journal has been put back to before some runs" {
+  with_licenses(1, () => {
+    _ = solve("--speeds 1 --angles 0")
+    earlier = saved("journal.jsonl")
+    _ = solve("--speeds 1 --angles 0,2")
+    write_file("wing/journal.jsonl", earlier)
+    result = solve("--speeds 1 --angles 0,4")
+    expect result.exit_code == 1 and result.stderr.ends_with("isn't in the journal\n")
+    expect saved("journal.jsonl") == earlier
   })
 }
 
 test "an old run's folder isn't used again even if those before it are gone" {
   with_licenses(1, () => {
-    write_file("wing/runs/1/solution", "from another sweep")
+    _ = solve("--speeds 1 --angles 0")
+    write_file("wing/runs/2/solution", "from another sweep")
     result = solve("--speeds 1 --angles 0,2")
-    expect saved("runs/1/solution") == "from another sweep"
+    expect saved("runs/2/solution") == "from another sweep"
     expect result.exit_code == 1 and result.stderr.ends_with("isn't in the journal\n")
   })
 }

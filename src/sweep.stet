@@ -1,5 +1,6 @@
 // Keeps every license at work until the plan is done. Each license is a task that runs one solver
 // at a time, and one more task owns the ledger and hands out the work.
+import error
 import exec
 import io
 import queue { Queue, Request, Response }
@@ -30,10 +31,19 @@ pub fn Sweep.open_journal(self) -> Journal {
     outcome is :interrupted and solver.wait_for_license(@study, id) returned _
   }
 
+  // The journal is read second, so that what a rival sweep has just made isn't taken for the
+  // user's.
+  if @study.find_occupant() is some(path) and not journal.has_begun(@study.journal()) {
+    fail error.other(
+      "{path.display()} is in the way of a first sweep, so move it or use a new folder"
+    )
+  }
+
   io.make_folders(@study.logs())
   var opened = Journal.open(@study.journal())
 
-  // If the journal has been lost, this usually says so before anything is added to the new one.
+  // If the journal has lost some runs, this usually says so before anything is added to the new
+  // one.
   @study.check_unused(opened.contents.ledger.runs.size)
 
   opened.begin_sweep(Setup {
