@@ -1,6 +1,11 @@
 // These tests run the real main, in folders that it doesn't have to itself.
+import csv
 import exec { Script }
-import server/scenarios { main_host, read_file, run_command, write_file }
+import sockets
+import tasks
+import server/scenarios {
+  HostProcess, main_host, read_file, remove_file, run_command, start_command, wait, write_file,
+}
 import ./main as command
 
 with scenarios
@@ -60,5 +65,96 @@ test "a first sweep harms nothing that it finds, and is only refused for what's 
         each => result.stderr.contains("wing/{each.path.trim_suffix("/solution")}")
       )
     }
+  })
+}
+
+// Its lift and its solution are the time when it started, and its drag is its seed's solution.
+fn stamping_solver() -> u8 {
+  arguments = Env.args()
+  stamp = Clock.now().seconds() % 1_000_000
+  (exit_code, _) = sockets.until_signal([:term], 1h, () => tasks.uncanceled(1h, () => {
+    {
+      seed = if arguments.size > 3 { io.read_text("{arguments[3]}/solution") } else { "0" }
+      _ = tasks.sleep(if io.exists("slow") { 10m } else { 2s })
+      io.make_folders("{arguments[2]}", durable: false)
+      io.save("{arguments[2]}/solution", "{stamp}", durable: false)
+      io.write_stdout("residual 0\nlift {stamp}\ndrag {seed}\n")
+      u8(0)
+    } catch _ {
+      1
+    }
+  }))
+
+  exit_code
+}
+
+fn sweep_of(folder: Str, last_angle: Int) -> Text {
+  "run {folder} --solver cfd --speeds 1 --angles 0:{last_angle}:1 --check off --grace 1h"
+}
+
+fn copy_folder(from: Str, to: Str) {
+  for path, bytes in whole_disk().0 {
+    if path.strip_prefix("{from}/") is some(below) { write_file("{to}/{below}", bytes) }
+  }
+}
+
+// The values of a table's only speed, by rising angle.
+fn column(path: Str) -> List<Text> {
+  text = read_file(path) else panic("{path} is missing")
+  csv.rows(text, ',')[1..].map(row => row[1])
+}
+
+// Each angle has to have grown from the solution of the angle before it.
+fn expect_true_seeds(folder: Str) {
+  lifts = column("{folder}/lift.csv")
+  expect column("{folder}/drag.csv") == ["0"] + lifts[..lifts.size - 1]
+}
+
+type Angle = Int where 0 <= it <= 2
+
+// A slow sweep's folder is moved or deleted. A copy from before that sweep may then take its place.
+data Replacement { is_killed: Bool, is_moved: Bool, is_copy: Bool, last_angle: Angle }
+type Replacements = List<Replacement> where 1 <= it.size <= 2
+
+// Returns the slow sweep, whose solver is still at work.
+fn Replacement.carry_out(self, round: Int) -> HostProcess {
+  copy_folder("wing", "copy{round}")
+  write_file("slow", "")
+  process = start_command(sweep_of("wing", 9))
+  wait(2s)
+  remove_file("slow")
+  if @is_killed { process.signal(:kill) }
+
+  main_host()
+    .run_function(
+      () => {
+        if @is_moved { io.rename("wing", "old{round}") } else { io.remove_tree("wing") }
+      } catch e {
+        panic("{e}")
+      }
+    )
+  if @is_copy { copy_folder("copy{round}", "wing") }
+  process
+}
+
+test "a folder's solutions and tables are safe from the sweeps that had its name before" (
+  replacements: Replacements,
+) {
+  scenarios.run(command.main, autostart: false, other_programs: _ => stamping_solver(), () => {
+    expect run_command(sweep_of("wing", 0)).exit_code == 0
+
+    var old_sweeps = List<HostProcess>()
+    for round, replacement in replacements {
+      old_sweeps.push(replacement.carry_out(round))
+      expect run_command(sweep_of("wing", replacement.last_angle)).exit_code == 0
+    }
+
+    lifts = column("wing/lift.csv")
+    wait(11m)
+    expect old_sweeps.all(process => process.exit_code() is some(1 | 137))
+    expect column("wing/lift.csv") == lifts
+
+    expect run_command(sweep_of("wing", 3)).exit_code == 0
+    expect_true_seeds("wing")
   })
 }
