@@ -21,6 +21,7 @@ None.
 15. A line of the polar has the speed, angle, lift and drag of the run that it names.
 16. The polar has exactly the answers that the tables have, so it keeps both sides of a disagreement.
 17. A first sweep replaces no table, log or solution that it finds.
+18. No solver from an earlier folder of the same name can change a solution through the paths that it was given, so long as it leaves its seed alone, as it must.
 
 ## Other rules
 - Speeds, angles, lift and drag have nine decimal places, and lie within about 9 billion of zero. The solver's lift and drag are rounded to fit, and count only if no unconverged residual follows them.
@@ -41,6 +42,8 @@ None.
 - A run has no time limit unless one is given. Processes that a solver leaves behind get `--grace` to exit. Any that are left then fail the run, and get SIGTERM and `--grace` again before they're killed.
 - A later sweep repeats interrupted runs, crashes and malformed output by itself. That includes a run that "printed no residual", though one that an older version recorded as not converged stays so, and one that also crashed or left processes running is reported for that. It repeats a run that diverged, stalled, ran out of time or didn't converge only with `--retry`, even after the wrapper, `--solver` or `--residual` has changed. It repeats no step that halfway cases have got past.
 - A sweep has begun in a folder once its journal has a whole line. Until then, even an empty table, or a hidden file or an empty folder inside logs/ or runs/, is in a first sweep's way.
+- A sweep whose folder is moved or replaced finds out when its next run ends. It then stops its solvers, writes no table and exits with 1.
+- A run isn't started if logs/N.out is already there, as when the journal has been put back to an older copy. The sweep exits with 1.
 - Once a folder has a result, even a withdrawn one, a sweep there has to give the same `--solver`, spelled the same, and the same `--residual`. Only one sweep, `withdraw` or `restore` uses a folder at a time, and sweeps in different folders don't share their count of licenses.
 - If the solver can't be started, a seed's folder is missing, or a run's log can't be written, that run is given up and nothing more is started. The other runs finish, and the command exits with 1.
 - A solver's standard output is a pipe, so one that prints a lot has to wait while the sweep is suspended, as by Ctrl-Z.

@@ -9,9 +9,16 @@ import ./answers { Tolerance }
 import ./grid { Grid }
 import ./ledger { Attempt, Ledger, Reason, Run, RunId }
 import ./outcomes { Outcome }
+import ./study { Batch }
 
-// What a sweep was asked for.
-pub data Setup { solver: Text, residual: F64, grid: Grid, tolerance: Tolerance }
+// What a sweep was asked for, and the name of its batch of runs.
+pub data Setup {
+  solver: Text,
+  residual: F64,
+  grid: Grid,
+  tolerance: Tolerance,
+  batch: Text? = none,
+}
 
 data Started { run: RunId, attempt: Attempt }
 data Ended { run: RunId, outcome: Outcome }
@@ -25,12 +32,15 @@ Event is Json {
 }
 
 // What a journal says. `setup` is the latest sweep's.
-pub data Contents { ledger: Ledger = Ledger(), setup: Setup? = none }
+pub data Contents { ledger: Ledger = Ledger(), setup: Setup? = none, batches: List<Batch> = [] }
 
 // Returns false if the event can't follow those before it.
 fn Contents.apply(edit self, event: Event) -> Bool {
   match event {
-    :sweep(setup) => @setup = setup
+    :sweep(setup) => {
+      @setup = setup
+      @batches.push(Batch { first_run: @ledger.runs.size, name: setup.batch })
+    }
     :started(Started { run, attempt }) => {
       if run != @ledger.runs.size or not @ledger.may_start(attempt) { return false }
       _ = @ledger.start(attempt)
@@ -118,6 +128,9 @@ fn Journal.record(edit self, event: Event) {
     @file.sync()
   })
 }
+
+// Fails if the journal has been moved or replaced, as recording an event would.
+pub fn Journal.check_in_place(edit self) { tasks.uncanceled(forever, () => @file.sync()) }
 
 pub fn Journal.begin_sweep(edit self, setup: Setup) {
   // Earlier results seed this sweep's runs, so they have to be settled by its standards too.

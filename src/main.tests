@@ -17,13 +17,19 @@ fn solve(options: Str) -> CommandResult { run_command("run wing --solver cfd {op
 
 fn saved(name: Str) -> Text { read_file("wing/{name}") else panic("{name} is missing") }
 
+// The folder that a run's solver was given, from wing/ on.
+fn run_folder(id: Str) -> Text {
+  words = Exec.calls.last_where(call => call[3].ends_with("/{id}")) else panic("the run started")
+  words[3].cut_text("/wing/").1 else panic("it's in the sweep's folder")
+}
+
 // Every settled run's chain has to be the one that the solver itself saw.
 fn expect_exact_chains() {
   text = saved("runs.csv")
   var rows = csv.named_reader(text, ',')
   while rows.next() {
     if rows.get("outcome") != "settled" { continue }
-    expect saved("runs/{rows.row[0]}/solution").lines().last() == rows.get("chain")
+    expect saved("{run_folder(rows.row[0])}/solution").lines().last() == rows.get("chain")
   }
 }
 
@@ -167,7 +173,7 @@ test "a seed that has been deleted isn't passed to the solver" {
     write_file("copy/journal.jsonl", saved("journal.jsonl"))
     result = run_command("run copy --solver cfd --speeds 1,2 --angles 0")
     expect result.exit_code == 1 and LicenseServer.checkouts() == 1
-    expect result.stderr == "neighbor: run 1: \"copy/runs/0\": no such file or folder\n"
+    expect result.stderr == "neighbor: run 1: \"copy/{run_folder("0")}\": no such file or folder\n"
   })
 }
 
@@ -206,12 +212,14 @@ test "a sweep is refused if its journal has been put back to before some runs" {
   })
 }
 
-test "an old run's folder isn't used again even if those before it are gone" {
+test "an old run's folder and log aren't used again even if those before them are gone" {
   with_licenses(1, () => {
     _ = solve("--speeds 1 --angles 0")
     write_file("wing/runs/2/solution", "from another sweep")
+    write_file("wing/logs/2.out", "from another sweep")
     result = solve("--speeds 1 --angles 0,2")
     expect saved("runs/2/solution") == "from another sweep"
+    expect saved("logs/2.out") == "from another sweep"
     expect result.exit_code == 1 and result.stderr.ends_with("isn't in the journal\n")
   })
 }

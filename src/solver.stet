@@ -11,7 +11,7 @@ import ./grid { show }
 import ./ledger { Attempt, RunId }
 import ./monitor { Criteria, Ending, Monitor }
 import ./outcomes { Outcome }
-import ./study { Study }
+import ./study { Batch, Study, check_unused }
 
 // How often a quiet solver is checked on.
 const poll_interval = 100ms
@@ -31,7 +31,7 @@ pub data Solver {
 }
 
 // Fails only for a reason that's no fault of the case, such as a missing solver or a full disk.
-pub fn Solver.run(self, study: Study, id: RunId, attempt: Attempt) -> Outcome {
+pub fn Solver.run(self, study: Study, batches: [Batch], id: RunId, attempt: Attempt) -> Outcome {
   // Whether this returns, fails or is canceled, a solver that it started has been seen to exit.
   claim after exec.start(_, _) returned :started(_) {
     exec.wait_for_end returned :exited(_) | :killed(_)
@@ -86,14 +86,14 @@ pub fn Solver.run(self, study: Study, id: RunId, attempt: Attempt) -> Outcome {
   // solver may have made that afresh.
   claim if succeeds and result is :settled(_) {
     after exec.wait_for_end returned _ {
-      io.sync_tree(study.run_folder(id)) returned _
-        and io.sync_parent(study.run_folder(id)) returned _
+      io.sync_tree(study.run_folder(batches, id)) returned _
+        and io.sync_parent(study.run_folder(batches, id)) returned _
     }
   }
 
   // Its folder is new. A solver might restart from what it found there, and its chain would then be
   // wrong.
-  claim before exec.start(_, _) { io.exists(study.run_folder(id)) returned false }
+  claim before exec.start(_, _) { io.exists(study.run_folder(batches, id)) returned false }
 
   // The solver is given this case, this run's folder and the folder of this attempt's seed.
   claim before exec.start(command, _) {
@@ -105,13 +105,15 @@ pub fn Solver.run(self, study: Study, id: RunId, attempt: Attempt) -> Outcome {
     words.size == (if attempt.seed is none { 3 } else { 4 })
       and words[0] == show(attempt.point.speed)
       and words[1] == show(attempt.point.angle)
-      and is_real_path(words[2], study.run_folder(id))
-      and (if attempt.seed is some(seed) { is_real_path(words[3], study.run_folder(seed)) })
+      and is_real_path(words[2], study.run_folder(batches, id))
+      and (if attempt.seed is some(seed) {
+        is_real_path(words[3], study.run_folder(batches, seed))
+      })
   }
 
   // A cancel only cuts short the waits in `watch` and `finish`, so no other step is left half done.
-  log = tasks.uncanceled(forever, () => prepare(study, id))
-  child = tasks.uncanceled(forever, () => @start(study, id, attempt))
+  log = tasks.uncanceled(forever, () => prepare(study, batches, id))
+  child = tasks.uncanceled(forever, () => @start(study, batches, id, attempt))
   pipe = Exec.stream(child, :output) else panic("a solver prints to a pipe")
   var output = Output { pipe, log, monitor: Monitor(@criteria) }
   stopped = @watch(child, edit output) catch e {
@@ -126,8 +128,8 @@ pub fn Solver.run(self, study: Study, id: RunId, attempt: Attempt) -> Outcome {
     wait_for_license(study, id)
     outcome = output.monitor.outcome(stopped else ending)
     if outcome is :settled(_) {
-      io.sync_tree(study.run_folder(id))
-      io.sync_parent(study.run_folder(id))
+      io.sync_tree(study.run_folder(batches, id))
+      io.sync_parent(study.run_folder(batches, id))
     }
 
     outcome
@@ -139,26 +141,25 @@ spec fn is_real_path(word: Text, path: Path) -> Bool {
 }
 
 // Makes the run's folder, and returns its empty log.
-fn prepare(study: Study, id: RunId) -> io.File {
-  study.check_unused(id)
-  io.make_folders(study.run_folder(id))
+fn prepare(study: Study, batches: [Batch], id: RunId) -> io.File {
+  check_unused(study.run_folder(batches, id))
+  check_unused(study.output_log(id))
+  io.make_folders(study.run_folder(batches, id))
   io.make_folders(study.logs(), durable: false)
-  log = io.open_to_write(study.output_log(id), durable: false)
-  log.resize(0)
-  log
+  io.open_to_write(study.output_log(id), durable: false)
 }
 
 fn Solver.command(self, words: [Text]) -> exec.Command {
   exec.any_program(@program.setting(), words)
 }
 
-fn Solver.start(self, study: Study, id: RunId, attempt: Attempt) -> exec.Child {
+fn Solver.start(self, study: Study, batches: [Batch], id: RunId, attempt: Attempt) -> exec.Child {
   var words: List<Text> = [
     show(attempt.point.speed),
     show(attempt.point.angle),
-    io.real_path(study.run_folder(id)),
+    io.real_path(study.run_folder(batches, id)),
   ]
-  if attempt.seed is some(seed) { words.push(io.real_path(study.run_folder(seed))) }
+  if attempt.seed is some(seed) { words.push(io.real_path(study.run_folder(batches, seed))) }
 
   // The solver's processes inherit this lock, so it lasts as long as they do, even if this program
   // is killed.

@@ -15,7 +15,7 @@ fn run_one() -> u8 {
   attempt = Attempt { point: grid.Point { speed: 0.5, angle: -2 }, seed: none }
   started = Clock.monotonic()
   outcome = tasks.cancel_when(
-    () => solver.run(Study { top: "wing" }, 0, attempt),
+    () => solver.run(Study { top: "wing" }, [Batch { first_run: 0, name: "sweep" }], 0, attempt),
     () => { _ = tasks.sleep(options.cancel_after) },
   ) catch e {
     Console.print("{e}")
@@ -119,7 +119,7 @@ test "a solution survives a power cut, even if the solver made its folder afresh
   scenarios.run(run_one, autostart: false, other_programs: _ => replace_folder(), () => {
     expect run_command("--solver cfd").stdout == "settled after 0s\n"
     power_loss()
-    expect read_file("wing/runs/0/solution") == "solved"
+    expect read_file("wing/runs/sweep/0/solution") == "solved"
   })
 }
 

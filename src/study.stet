@@ -1,4 +1,5 @@
 // The folder that holds everything about one wing.
+import clock { random_id }
 import error
 import io
 import system
@@ -7,22 +8,34 @@ import ./report { Sheet }
 
 pub data Study { top: Path }
 
+// The runs of one sweep, which keep their solutions in runs/NAME/. Those of an older version's
+// sweep have no name, and are in runs/ itself.
+pub data Batch { first_run: RunId, name: Text? }
+
+// A solver can outlive its folder, and then writes to whatever has taken its path. So no two sweeps
+// share a name, even in copies of one folder.
+pub fn new_batch_name() -> Text { "sweep-{random_id(Int.max_value()).hex(16)}" }
+
 pub fn Study.journal(self) -> Path { "{@top}/journal.jsonl" }
 pub fn Study.sheet(self, name: Str) -> Path { "{@top}/{name}.csv" }
 pub fn Study.logs(self) -> Path { "{@top}/logs" }
 fn Study.runs(self) -> Path { "{@top}/runs" }
 
+pub fn Study.batch_folder(self, name: Str) -> Path { "{@runs()}/{name}" }
+
 // This one belongs to the solver, which leaves its solution there.
-pub fn Study.run_folder(self, id: RunId) -> Path { "{@runs()}/{id}" }
+pub fn Study.run_folder(self, batches: [Batch], id: RunId) -> Path {
+  name = batches.last_where(batch => batch.first_run <= id)?.name else return "{@runs()}/{id}"
+  "{@batch_folder(name)}/{id}"
+}
 
 pub fn Study.output_log(self, id: RunId) -> Path { "{@top}/logs/{id}.out" }
 pub fn Study.error_log(self, id: RunId) -> Path { "{@top}/logs/{id}.err" }
 pub fn Study.license_lock(self, id: RunId) -> Path { "{@top}/logs/{id}.lock" }
 
-// Fails if a run that has yet to start already has a folder.
-pub fn Study.check_unused(self, id: RunId) {
-  folder = @run_folder(id)
-  if io.exists(folder) { fail error.other("{folder.display()} isn't in the journal") }
+// Fails if a run that has yet to start already has this folder or log.
+pub fn check_unused(path: Path) {
+  if io.exists(path) { fail error.other("{path.display()} isn't in the journal") }
 }
 
 // Finds something that's in one of the places where a sweep writes, apart from its journal.

@@ -69,15 +69,21 @@ test "a first sweep harms nothing that it finds, and is only refused for what's 
 }
 
 // Its lift and its solution are the time when it started, and its drag is its seed's solution.
-fn stamping_solver() -> u8 {
+fn stamping_solver(makes_folder: Bool = false) -> u8 {
   arguments = Env.args()
   stamp = Clock.now().seconds() % 1_000_000
   (exit_code, _) = sockets.until_signal([:term], 1h, () => tasks.uncanceled(1h, () => {
     {
       seed = if arguments.size > 3 { io.read_text("{arguments[3]}/solution") } else { "0" }
       _ = tasks.sleep(if io.exists("slow") { 10m } else { 2s })
-      io.make_folders("{arguments[2]}", durable: false)
-      io.save("{arguments[2]}/solution", "{stamp}", durable: false)
+      if makes_folder { io.make_folders("{arguments[2]}", durable: false) }
+
+      // Like a shell script, it goes on if its folder has gone.
+      io.save(
+        "{arguments[2]}/solution",
+        "{stamp}",
+        durable: false,
+      ) catch io.Error { reason: :missing, .. } {}
       io.write_stdout("residual 0\nlift {stamp}\ndrag {seed}\n")
       u8(0)
     } catch _ {
@@ -96,6 +102,14 @@ fn copy_folder(from: Str, to: Str) {
   for path, bytes in whole_disk().0 {
     if path.strip_prefix("{from}/") is some(below) { write_file("{to}/{below}", bytes) }
   }
+}
+
+fn move_wing(to: Str) {
+  main_host().run_function(() => io.rename("wing", "./{to}") catch e { panic("{e}") })
+}
+
+fn delete_wing() {
+  main_host().run_function(() => io.remove_tree("wing") catch e { panic("{e}") })
 }
 
 // The values of a table's only speed, by rising angle.
@@ -125,36 +139,60 @@ fn Replacement.carry_out(self, round: Int) -> HostProcess {
   remove_file("slow")
   if @is_killed { process.signal(:kill) }
 
-  main_host()
-    .run_function(
-      () => {
-        if @is_moved { io.rename("wing", "old{round}") } else { io.remove_tree("wing") }
-      } catch e {
-        panic("{e}")
-      }
-    )
+  if @is_moved { move_wing("old{round}") } else { delete_wing() }
   if @is_copy { copy_folder("copy{round}", "wing") }
   process
 }
 
 test "a folder's solutions and tables are safe from the sweeps that had its name before" (
   replacements: Replacements,
+  makes_folder: Bool,
 ) {
-  scenarios.run(command.main, autostart: false, other_programs: _ => stamping_solver(), () => {
-    expect run_command(sweep_of("wing", 0)).exit_code == 0
+  scenarios.run(
+    command.main,
+    autostart: false,
+    other_programs: _ => stamping_solver(makes_folder),
+    () => {
+      expect run_command(sweep_of("wing", 0)).exit_code == 0
 
-    var old_sweeps = List<HostProcess>()
-    for round, replacement in replacements {
-      old_sweeps.push(replacement.carry_out(round))
-      expect run_command(sweep_of("wing", replacement.last_angle)).exit_code == 0
+      var old_sweeps = List<HostProcess>()
+      for round, replacement in replacements {
+        old_sweeps.push(replacement.carry_out(round))
+        expect run_command(sweep_of("wing", replacement.last_angle)).exit_code == 0
+      }
+
+      lifts = column("wing/lift.csv")
+      wait(11m)
+      expect old_sweeps.all(process => process.exit_code() is some(1 | 137))
+      expect column("wing/lift.csv") == lifts
+
+      expect run_command(sweep_of("wing", 3)).exit_code == 0
+      expect_true_seeds("wing")
+    },
+  )
+}
+
+test "a folder carries on from an older version's runs and its own, even if it's moved or copied" {
+  is_moved = each(false, true)
+  scenarios.run(command.main, autostart: false, other_programs: _ => stamping_solver(), () => {
+    write_file("wing/runs/0/solution", "7")
+    write_file(
+      "wing/journal.jsonl",
+      [
+        `{"event":"sweep","solver":"cfd","residual":0.000001,"grid":{"speeds":"1","angles":"0"},"tolerance":{"lift":0.01,"drag":0.001}}`,
+        `{"event":"started","run":0,"attempt":{"point":"1,0"}}`,
+        `{"event":"ended","run":0,"outcome":{"settled":{"lift":7,"drag":0}}}`,
+        "",
+      ].join("\n"),
+    )
+
+    // The second sweep has nothing to run.
+    for last_angle in [1, 1, 2] {
+      expect run_command(sweep_of("wing", last_angle)).exit_code == 0
     }
 
-    lifts = column("wing/lift.csv")
-    wait(11m)
-    expect old_sweeps.all(process => process.exit_code() is some(1 | 137))
-    expect column("wing/lift.csv") == lifts
-
-    expect run_command(sweep_of("wing", 3)).exit_code == 0
-    expect_true_seeds("wing")
+    if is_moved { move_wing("other") } else { copy_folder("wing", "other") }
+    expect run_command(sweep_of("other", 3)).stderr == "run 3 at 1,3 from run 2 settled\n"
+    expect_true_seeds("other")
   })
 }

@@ -12,7 +12,7 @@ import ./ledger { Attempt, Ledger, RunId }
 import ./outcomes { Outcome }
 import ./planner { Plan, Planner }
 import ./solver { Solver }
-import ./study { Study }
+import ./study { Batch, Study, check_unused, new_batch_name }
 
 pub type Licenses = Int where 1 <= it <= 1000
 
@@ -42,16 +42,19 @@ pub fn Sweep.open_journal(self) -> Journal {
   io.make_folders(@study.logs())
   var opened = Journal.open(@study.journal())
 
-  // If the journal has lost some runs, this usually says so before anything is added to the new
-  // one.
-  @study.check_unused(opened.contents.ledger.runs.size)
+  // If the journal has lost some runs, this usually says so before anything is added to it.
+  check_unused(@study.output_log(opened.contents.ledger.runs.size))
 
+  batch = new_batch_name()
   opened.begin_sweep(Setup {
     solver: @solver.program.text(),
     residual: @solver.criteria.target,
     grid: @plan.grid,
     tolerance: @plan.tolerance,
+    batch,
   })
+
+  io.make_folders(@study.batch_folder(batch))
 
   for id in 0..opened.contents.ledger.runs.size {
     invariant every earlier in 0..id { not opened.contents.ledger.is_running(earlier) }
@@ -71,9 +74,10 @@ pub fn Sweep.run(self, edit journal: Journal) -> Text? {
 
   // There's one set of licenses, and no solver runs outside it.
   claim Sweep.use_licenses.calls.size <= 1
-  claim before Sweep.use_licenses(sweep, _, _) { sweep.licenses == @licenses }
+  claim before Sweep.use_licenses(sweep, _, _, _) { sweep.licenses == @licenses }
   claim never uses programs except [Sweep.use_licenses]
 
+  batches = copy journal.contents.batches
   Queue<Job>.new(@licenses).with_handle(jobs => Queue<Reply>.new(@licenses).with_handle(replies => {
     (fault, _) = tasks.all(
       () => {
@@ -82,7 +86,7 @@ pub fn Sweep.run(self, edit journal: Journal) -> Text? {
         first_fault
       },
       () => {
-        @use_licenses(jobs, replies)
+        @use_licenses(batches, jobs, replies)
         queue.close(replies)
       },
     )
@@ -92,6 +96,7 @@ pub fn Sweep.run(self, edit journal: Journal) -> Text? {
 
 fn Sweep.use_licenses(
   self,
+  batches: [Batch],
   jobs: concurrent fn(take Request<Job>) -> Response<Job>,
   replies: concurrent fn(take Request<Reply>) -> Response<Reply>,
 ) {
@@ -99,11 +104,12 @@ fn Sweep.use_licenses(
   claim Sweep.use_license.calls.size <= @licenses
   claim never uses programs except [Sweep.use_license]
 
-  tasks.each_index(@licenses, _ => @use_license(jobs, replies))
+  tasks.each_index(@licenses, _ => @use_license(batches, jobs, replies))
 }
 
 fn Sweep.use_license(
   self,
+  batches: [Batch],
   jobs: fn(take Request<Job>) -> Response<Job>,
   replies: fn(take Request<Reply>) -> Response<Reply>,
 ) {
@@ -115,7 +121,7 @@ fn Sweep.use_license(
   }
 
   while queue.pop(jobs) is :ok(job) and not tasks.is_canceled() {
-    reply = Reply.ended(job.id, @solver.run(@study, job.id, job.attempt)) catch e {
+    reply = Reply.ended(job.id, @solver.run(@study, batches, job.id, job.attempt)) catch e {
       Reply.fault("run {job.id}: {e}")
     }
 
@@ -159,7 +165,11 @@ fn Sweep.coordinate(
         journal.end(id, outcome)
         log_end(journal.contents.ledger, id, outcome)
       }
-      :fault(message) => fault = fault else message
+      :fault(message) => {
+        // If the folder has been replaced, the tables there aren't this sweep's to write.
+        journal.check_in_place()
+        fault = fault else message
+      }
     }
   }
 

@@ -68,7 +68,7 @@ expect_clean_up() (
 
   start_sweep
   sleep 1
-  test ! -e wing/runs/1
+  test ! -e wing/runs/*/1
   touch released
   wait "$sweep"
   test ! -e overdrawn
@@ -97,7 +97,7 @@ expect_clean_up 142 ALRM  # The sweep has no handler for this one.
 
   start_sweep --angles 0,1
   sleep 1
-  test ! -e wing/runs/2
+  test ! -e wing/runs/*/2
   touch released
   wait "$sweep"
   test ! -e overdrawn

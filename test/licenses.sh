@@ -55,7 +55,7 @@ flock -n seat true
 
 "$PROGRAM" run crashed --solver ./solver --speeds 1 --angles 5 > out 2> err &
 first=$!
-for _ in $(seq 300); do test -e crashed/runs/0/started || sleep 0.1; done
+for _ in $(seq 300); do test -e crashed/runs/*/0/started || sleep 0.1; done
 if flock -n crashed/logs/0.lock true; then echo "a running solver should hold its lock"; exit 1; fi
 kill -9 "$first"
 wait "$first" || true
