@@ -31,3 +31,111 @@ angle\speed  0.4
 
 Solved 2 of 2 cases in 3 runs, with 0 disagreements.
 END
+
+# The rest try each place that a process can be in, with each way to pause it and to stop its run.
+# Its handler needs over half of --grace, and is paused again in the middle.
+cat > worker <<'END'
+cancel() {
+  trap '' TERM
+  sleep 1
+  kill -STOP $$
+  sleep 2.5
+  rm job
+  exit 1
+}
+
+trap cancel TERM
+touch job
+echo $$ > worker_pid
+if [ "$PAUSE" = terminal ]; then read -r password < /dev/tty; else kill -STOP $$; fi
+touch woken
+while :; do sleep 0.1; done
+END
+
+cat > wrapper <<'END'
+#!/bin/bash
+case $PLACE in
+  wrapper) exec sh ../worker ;;
+  child) sh ../worker & wait ;;
+  group) set -m; sh ../worker & sleep 100 ;;
+  session) trap : TERM; setsid sh ../worker & wait; wait ;;
+  orphan) (setsid sh ../worker &); sleep 100 ;;
+  beside_reader) # This one keeps reading the terminal, which keeps pausing the whole group.
+    sh ../worker &
+    (trap '' TERM; until [ -s worker_pid ]; do sleep 0.1; done; read -r password < /dev/tty) &
+    wait ;;
+  leftover) sh ../worker & ;;
+  far_leftover) setsid sh ../worker & ;;
+esac
+END
+
+# A shell's background jobs would otherwise ignore Ctrl-C.
+cat > sweep <<'END'
+echo $$ > sweep_pid
+exec env --default-signal=INT "$PROGRAM" run wing --solver ../wrapper --speeds 1 --angles 0 \
+  --grace 6s --time-limit "$1"
+END
+chmod +x wrapper
+
+await_pause() {
+  for _ in $(seq 100); do
+    test -s worker_pid && grep -q '^State:.T' "/proc/$(cat worker_pid)/status" && return
+    sleep 0.1
+  done
+
+  return 1
+}
+
+# Leaves a file in `passed` if the job has been canceled by the time the sweep ends.
+try() (
+  export PLACE="$1" PAUSE="$2"
+  mkdir "$*" && cd "$*"
+  if [ "$3" = time_limit ]; then limit=4s; else limit=1m; fi
+  script -qc "sh ../sweep $limit" /dev/null < /dev/null > out &
+  if [ "$3" != exit ]; then
+    await_pause
+
+    # Whoever paused a run that hasn't been stopped may want it to stay so.
+    sleep 0.5
+    test ! -e woken
+  fi
+
+  case $3 in
+    hopeless) echo residual nan > "/proc/$(cat worker_pid)/fd/1" ;;
+    ctrl_c) kill -INT "$(cat sweep_pid)" ;;
+  esac
+
+  wait
+  test -s worker_pid
+  test ! -e job
+  touch "../passed/$*"
+)
+
+mkdir passed
+start() {
+  echo "$*" >> tried
+  try "$@" &
+}
+
+for stop in time_limit hopeless ctrl_c; do
+  for place in wrapper child group session orphan; do start $place signal $stop; done
+  for place in wrapper child group; do start $place terminal $stop; done
+  start beside_reader signal $stop
+done
+
+start leftover signal exit
+start leftover terminal exit
+start far_leftover signal exit
+wait
+ls passed | sort > all_passed
+sort tried | diff - all_passed
+
+# One that won't exit is still killed, however often it pauses.
+cat > 1 <<'END'
+trap '' TERM
+while :; do kill -STOP $$; done
+END
+
+timeout 20 "$PROGRAM" run stubborn --solver sh --speeds 1 --angles 0 --time-limit 1s --grace 1s \
+  > out 2> err || test $? = 3
+grep -q 'ran out of time' err
