@@ -1,7 +1,7 @@
 # Notes
 
 ## Open questions
-None.
+- Rule 19 has one gap. If the sweep itself is killed, a paused process that has left its solver's process group isn't woken, and is killed after `--grace`. Only the toolchain's helper is left by then, and it wakes just the group. Is that worth a watchdog process of our own for each run?
 
 ## Rules that must always hold
 1. Only a settled case seeds another.
@@ -22,6 +22,7 @@ None.
 16. The polar has exactly the answers that the tables have, so it keeps both sides of a disagreement.
 17. A first sweep replaces no table, log or solution that it finds.
 18. No solver from an earlier folder of the same name can change a solution through the paths that it was given, so long as it leaves its seed alone, as it must.
+19. Every stopped solver gets its chance to clean up before its license is used again, even if it's paused.
 
 ## Other rules
 - Speeds, angles, lift and drag have nine decimal places, and lie within about 9 billion of zero. The solver's lift and drag are rounded to fit, and count only if no unconverged residual follows them.
@@ -40,6 +41,7 @@ None.
 - A residual is progress if it has converged, or is over 1% below the last that was progress. After `--patience` residuals with none, a run has stalled, unless its residual is over 1% below its highest since its last progress. Then it's spared, and that residual counts as progress. It isn't spared again until it has come over 1% below the lowest residual that it had when it was last spared. Residuals in the warm-up count for none of this.
 - A hopeless history fails a run even if it recovers before it can be stopped. A residual that's NaN, infinite, negative or unreadable is hopeless even in the warm-up.
 - A run has no time limit unless one is given. Processes that a solver leaves behind get `--grace` to exit. Any that are left then fail the run, and get SIGTERM and `--grace` again before they're killed.
+- A paused process stays paused until its run is stopped, or its solver exits and leaves it behind. From then on it's woken within about 0.1 s, each time that it's paused. That takes Linux's /proc, and without it a stop only wakes the solver's process group, once.
 - A later sweep repeats interrupted runs, crashes and malformed output by itself. That includes a run that "printed no residual", though one that an older version recorded as not converged stays so, and one that also crashed or left processes running is reported for that. It repeats a run that diverged, stalled, ran out of time or didn't converge only with `--retry`, even after the wrapper, `--solver` or `--residual` has changed. It repeats no step that halfway cases have got past.
 - A sweep has begun in a folder once its journal has a whole line. Until then, even an empty table, or a hidden file or an empty folder inside logs/ or runs/, is in a first sweep's way.
 - A sweep whose folder is moved or replaced finds out when its next run ends. It then stops its solvers, writes no table and exits with 1.

@@ -4,5 +4,6 @@ stet 55 sha384:26ddffcae810c9e652173bd82c143449b901fbec22662ef3d37be99e9c436ea6b
 limits src/main.stet
   may edit $1
   may run $--solver *
+  may read /proc/*/stat, /proc/*/task, /proc/*/task/*/children
   only src/solver may use programs
   only src/solver may use exec.any_program

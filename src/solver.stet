@@ -7,18 +7,23 @@ import net
 import streams
 import system
 import tasks
+import unix { ProcessControl }
 import ./grid { show }
 import ./ledger { Attempt, RunId }
 import ./monitor { Criteria, Ending, Monitor }
 import ./outcomes { Outcome }
+import ./processes { Pid }
 import ./study { Batch, Study, check_unused }
 
-// How often a quiet solver is checked on.
+// How often a quiet solver is checked on, and paused processes are looked for.
 const poll_interval = 100ms
 
 // A batch system signals a whole job at once, but the sweep may hear of a solver's exit before its
 // own signal. This is how long it gives that signal to arrive.
 const signal_delay = 10ms
+
+// How long a process that's woken may take to pause itself again, if it does so at once.
+const pause_delay = 2ms
 
 const max_chunk_bytes = 65_536
 
@@ -197,10 +202,14 @@ fn Solver.watch(self, child: exec.Child, edit output: Output) -> Ending? {
   claim before Output.wait_for_chunk(watched, _) { watched.monitor.hopeless is none }
 
   started = Clock.monotonic()
+  var looked = started
   while not Exec.has_ended(child) {
     if output.monitor.hopeless is some(failure) { return :failed(failure) }
     if tasks.is_canceled() { return :interrupted }
     if Clock.monotonic() - started >= @time_limit { return :failed(:timed_out) }
+
+    // What a solver leaves behind gets SIGTERM with no call of `stop`.
+    if is_due(edit looked) and processes.has_exited(Exec.pid(child)) { wake(child) }
 
     chunk = output.wait_for_chunk(child)
     tasks.uncanceled(forever, () => output.record(chunk))
@@ -211,13 +220,46 @@ fn Solver.watch(self, child: exec.Child, edit output: Output) -> Ending? {
 
 fn Solver.stop(self, child: exec.Child, output: Output) {
   _ = Exec.signal(child, :term, group: true)
+  _ = Exec.signal(child, :cont, group: true)
+  wake(child)
+
   signaled = Clock.monotonic()
+  var looked = signaled
   while not Exec.has_ended(child) and Clock.monotonic() - signaled < @grace {
+    // They may be paused again, as when ssh resets the terminal on its way out.
+    if is_due(edit looked) { wake(child) }
+
     // The pipe has to be emptied even if the disk is full, or the solver might be unable to exit.
     output.log.add(output.wait_for_chunk(child)) catch _ {}
   }
 
   if not Exec.has_ended(child) { _ = Exec.signal(child, :kill, group: true) }
+}
+
+// A paused process can't act on SIGTERM until it gets SIGCONT. Unlike SIGTERM, a SIGCONT for the
+// solver's group misses those that have left it.
+fn wake(child: exec.Child) {
+  var readers = List<Pid>()
+  for pid in processes.find_paused(Exec.pid(child)) {
+    _ = ProcessControl.signal(pid, :cont)
+    _ = Timer.sleep(pause_delay)
+    if processes.is_paused(pid) { readers.push(pid) }
+  }
+
+  // One that goes back to reading the terminal pauses its whole group, so the rest go on without
+  // it.
+  if readers.is_empty() { return }
+  for pid in processes.find_paused(Exec.pid(child)) {
+    if not readers.has(pid) { _ = ProcessControl.signal(pid, :cont) }
+  }
+}
+
+// Returns true at most once in each `poll_interval`, however fast the solver prints.
+fn is_due(edit last: MonotonicTime) -> Bool {
+  now = Clock.monotonic()
+  if now - last < poll_interval { return false }
+  last = now
+  true
 }
 
 // Stops the solver if it's still running, and waits for it to exit, however long that takes.
