@@ -332,9 +332,9 @@ test "a run that's falling steadily after its flow readjusts goes on to settle" 
   })
 }
 
-fn solve_impatiently(residuals: Str) -> CommandResult {
+fn solve_impatiently(residuals: Str, warm_up: Int = 0) -> CommandResult {
   output = residuals.words().map(value => "residual {value}\n").join("") + answer
-  solve_printing(output, "--warm-up 0 --patience 3")
+  solve_printing(output, "--warm-up {warm_up} --patience 3")
 }
 
 test "a run is spared again once it has reached a new low" {
@@ -348,6 +348,19 @@ test "a run isn't spared twice with no new low, nor for a fall of under 1%" {
   residuals = each("1 8 6 4 3 9 7 5 1e-7", "1 2 4 3.97 1e-7")
   with_licenses(0, () => {
     expect solve_impatiently(residuals) == failed_with("stalled")
+  })
+}
+
+test "a run that keeps relapsing has stalled" {
+  with_licenses(0, () => {
+    expect solve_impatiently("1e-3 9e-7 1e-3 9e-7 1e-3 1e-7 1e-3 9e-7") == failed_with("stalled")
+  })
+}
+
+test "a relapse in the warm-up doesn't count, and nor does staying unconverged after one" {
+  with_licenses(0, () => {
+    result = solve_impatiently("9e-7 1e-3 9e-7 1e-3 9e-7 1e-3 1e-4 9e-7 9e-7 9e-7 9e-7", warm_up: 2)
+    expect result.exit_code == 0 and result.stdout == settled_in("1 run")
   })
 }
 
