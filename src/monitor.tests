@@ -113,6 +113,14 @@ fn after_residuals(residuals: [F64], rules: Criteria) -> Monitor {
 
 fn is_well_below(residual: F64, other: F64) -> Bool { residual < other * 0.99 }
 
+fn relapses_in(residuals: [F64], rules: Criteria) -> Int {
+  List.filled_by(residuals.size, at => at).count(at => {
+    at >= max(rules.warm_up, 1)
+      and residuals[at] > rules.target
+      and residuals[at - 1] <= rules.target
+  })
+}
+
 // The rules for a hopeless history, which look back over the whole of it at each step.
 fn plain_verdict(residuals: [F64], rules: Criteria) -> Failure? {
   judged = residuals[min(rules.warm_up, residuals.size)..]
@@ -120,6 +128,10 @@ fn plain_verdict(residuals: [F64], rules: Criteria) -> Failure? {
   for step, residual in judged {
     if judged[..step].any(earlier => residual > max(earlier, rules.target) * rules.blow_up) {
       return :diverged
+    }
+
+    if relapses_in(residuals[..rules.warm_up + step + 1], rules) >= rules.patience {
+      return :stalled
     }
 
     if residual <= rules.target or is_well_below(residual, judged[progress_at]) {
@@ -144,8 +156,9 @@ test "a history is hopeless just when the plain rules say so" (
   patience: Few,
   warm_up: Few,
 ) {
-  // Under the second pair, no run converges or diverges, so more of them are spared.
-  (target, blow_up) = each((0.03125, 16.0), (1e-6, 1e4))
+  // Under the second pair, no run converges or diverges, so more of them are spared. Under the
+  // third, many relapse.
+  (target, blow_up) = each((0.03125, 16.0), (1e-6, 1e4), (0.5, 16.0))
   rules = Criteria { target, blow_up, patience: patience + 1, warm_up }
   residuals = drawn.map(value => value.residual())
   expect after_residuals(residuals, rules).hopeless == plain_verdict(residuals, rules)
@@ -173,7 +186,7 @@ test "a run that turns in time, and then falls at every step, isn't stopped" (
 
 type Cycle = List<Drawn> where 1 <= it.size <= 6
 
-test "a run that keeps cycling is stopped in the end, whatever came before" (
+test "a run that keeps cycling is stopped in the end, unless it stays converged, whatever came before" (
   start: List<Drawn>,
   cycle: Cycle,
   patience: Few,
@@ -182,8 +195,11 @@ test "a run that keeps cycling is stopped in the end, whatever came before" (
   var residuals = start.map(value => value.residual())
   for _ in 0..30 { residuals += cycle.map(value => value.residual()) }
 
-  rules = Criteria { ..criteria, blow_up: 1e4, patience: patience + 1, warm_up }
-  expect after_residuals(residuals, rules).hopeless == :stalled
+  // Under the second target, about half of the residuals have converged.
+  rules = Criteria { target: each(1e-6, 0.5), blow_up: 1e4, patience: patience + 1, warm_up }
+  if cycle.any(value => value.residual() > rules.target) {
+    expect after_residuals(residuals, rules).hopeless == :stalled
+  }
 }
 
 test "a line is read whatever space is around its words, and whatever bytes are in others" {
