@@ -9,10 +9,10 @@
 3. Answers that disagree beyond the tolerance are both kept, unless one is withdrawn, and never averaged.
 4. No more solvers run than there are licenses, and a stopped run holds its license until it has really exited, even if its sweep was killed.
 5. A run that was stopped, crashed or didn't converge is never taken for a result.
-6. A sweep comes to an end, and every case then has an answer or is reported as unsolved.
+6. A sweep comes to an end, unless a solver goes silent or stays converged with no `--time-limit`, and every case then has an answer or is reported as unsolved.
 7. An interruption loses no result that was recorded.
 8. A run with a residual line that can't be read is never a result.
-9. A run that keeps cycling through the same unconverged residuals is stopped in the end.
+9. A run that keeps cycling through the same residuals is stopped in the end, unless they've all converged.
 10. While a run is marked, no answer with it in its chain is in a table or seeds a new run.
 11. Withdrawing loses nothing: marking an unmarked run and restoring it at once gives back exactly the same results and chains.
 12. A withdrawal or a restoration survives a kill or a power cut once it's printed, and is never half made.
@@ -39,6 +39,7 @@
 - A refused `withdraw` or `restore` changes no file, and neither does `--dry-run`. Neither command waits for a killed sweep's solvers, whose runs stay unfinished until the next sweep.
 - A check that never settles isn't a disagreement. Its runs are in runs.csv and the case's ancestry.
 - A residual is progress if it has converged, or is over 1% below the last that was progress. After `--patience` residuals with none, a run has stalled, unless its residual is over 1% below its highest since its last progress. Then it's spared, and that residual counts as progress. It isn't spared again until it has come over 1% below the lowest residual that it had when it was last spared. Residuals in the warm-up count for none of this.
+- A run that reaches `--patience` relapses isn't spared, and no progress resets their count. The first residual after the warm-up is a relapse if it's unconverged and the warm-up's last had converged. A relapse that's large enough to have diverged is reported as that.
 - A hopeless history fails a run even if it recovers before it can be stopped. A residual that's NaN, infinite, negative or unreadable is hopeless even in the warm-up.
 - A run has no time limit unless one is given. Processes that a solver leaves behind get `--grace` to exit. Any that are left then fail the run, and get SIGTERM and `--grace` again before they're killed.
 - A paused process stays paused until its run is stopped, or its solver exits and leaves it behind. From then on it's woken within about 0.1 s, each time that it's paused. That takes Linux's /proc, and without it a stop only wakes the solver's process group, once.

@@ -8,7 +8,8 @@ pub data Criteria {
   target: F64,
   // A run has diverged once its residual is over this many times its lowest.
   blow_up: F64,
-  // A run has stalled after this many residuals with no progress, unless it's recovering.
+  // A run has stalled after this many residuals with no progress, unless it's recovering. It has
+  // also stalled after this many relapses in all.
   patience: Int,
   // This many residuals aren't judged, since the error often rises as a seed's flow readjusts.
   warm_up: Size,
@@ -31,6 +32,8 @@ pub type Monitor {
   milestone_step: Int = 0,
   highest_since_milestone: F64 = 0.0,
   lowest_when_spared: F64 = F64.infinity(),
+  // How many unconverged residuals have come straight after a converged one, since the warm-up.
+  relapses: Int = 0,
   lift: Number? = none,
   drag: Number? = none,
   pub readonly hopeless: Failure? = none,
@@ -110,12 +113,13 @@ pub fn Monitor.read(edit self, line: [u8]) {
         return
       }
 
+      was_converged = @latest is some(previous) and previous <= @criteria.target
       @steps += 1
       @latest = residual
 
       // Values from before the flow converged aren't the answer.
       if residual > @criteria.target { (@lift, @drag) = (none, none) }
-      if @steps > @criteria.warm_up { @hopeless = @judge(residual) }
+      if @steps > @criteria.warm_up { @hopeless = @judge(residual, was_converged) }
     }
     ["residual", ..] => @hopeless = :bad_residual
     ["lift", value] => @lift = read_coefficient(value)
@@ -138,8 +142,13 @@ fn read_coefficient(word: [u8]) -> Number? {
   Number.read(text) else Number.from_float(try text.to_float(), :half_even)
 }
 
-fn Monitor.judge(edit self, residual: F64) -> Failure? {
+fn Monitor.judge(edit self, residual: F64, was_converged: Bool) -> Failure? {
   if residual > max(@lowest, @criteria.target) * @criteria.blow_up { return :diverged }
+  if was_converged and residual > @criteria.target {
+    @relapses += 1
+    if @relapses >= @criteria.patience { return :stalled }
+  }
+
   @lowest = min(@lowest, residual)
   @highest_since_milestone = max(@highest_since_milestone, residual)
   has_progressed = residual <= @criteria.target or has_fallen(@milestone, residual)

@@ -26,11 +26,12 @@ pub data RunOptions {
   halvings: Size = 3,              // how many times a failed step may be halved
   residual: Residual = 1e-6,       // a run has converged at this residual
   blow_up: Factor = 1e4,           // stop a run whose residual grows to this many times its lowest
-  patience: Count = 200,           // stop a run with no 1% fall or recovery in this many residuals
-  warm_up: Size = 10,              // how many residuals to let pass before judging a run
-  time_limit: TimeLimit?,          // stop a run after this long
-  grace: Duration = 30s,           // how long a stopped run has to exit before it's killed
-  retry: Bool,                     // try again whatever failed in earlier sweeps
+  // stop a run after this many relapses, or residuals with no 1% fall or recovery
+  patience: Count = 200,
+  warm_up: Size = 10,      // how many residuals to let pass before judging a run
+  time_limit: TimeLimit?,  // stop a run after this long
+  grace: Duration = 30s,   // how long a stopped run has to exit before it's killed
+  retry: Bool,             // try again whatever failed in earlier sweeps
 }
 
 pub RunOptions is cli.Cli {
