@@ -263,6 +263,7 @@ pub fn Report.runs_shown_at(self, point: Point) -> List<RunId> {
       and @ledger.runs[id].answer() == @shown_at(point)[at]
   }
 
+  // Each of the case's answers is within the tolerance of one of theirs.
   claim every run in @ledger.runs {
     if run.attempt.point == point and run.answer() is some(answer) {
       any id in result {
@@ -273,10 +274,8 @@ pub fn Report.runs_shown_at(self, point: Point) -> List<RunId> {
 
   // Each is the first to settle, of the case's standing runs with exactly that lift and drag.
   claim every id in result {
-    id == @ledger.settled.first_where(other => {
-      @ledger.runs[other].stands_at(point)
-        and @ledger.runs[other].answer() == @ledger.runs[id].answer()
-    })
+    id == @ledger.standing_at(point)
+      .first_where(other => @ledger.runs[other].answer() == @ledger.runs[id].answer())
   }
 
   ids = @ledger.standing_at(point)
