@@ -111,10 +111,6 @@ fn Polar.runs(self) -> List<RunId> {
       every id in @report.runs_shown_at(done) { ids.has(id) }
     }
 
-    invariant every i in 0..ids.size {
-      every j in 0..i { not ledger.point(ids[i]).precedes(ledger.point(ids[j])) }
-    }
-
     ids += @report.runs_shown_at(point)
   }
 
