@@ -42,7 +42,7 @@
 - A run that reaches `--patience` relapses isn't spared, and no progress resets their count. The first residual after the warm-up is a relapse if it's unconverged and the warm-up's last had converged. A relapse that's large enough to have diverged is reported as that.
 - A hopeless history fails a run even if it recovers before it can be stopped. A residual that's NaN, infinite, negative or unreadable is hopeless even in the warm-up.
 - A run has no time limit unless one is given. Processes that a solver leaves behind get `--grace` to exit. Any that are left then fail the run, and get SIGTERM and `--grace` again before they're killed.
-- A paused process stays paused until its run is stopped, or its solver exits and leaves it behind. From then on it's woken within about 0.1 s, each time that it's paused. That takes Linux's /proc, and without it a stop only wakes the solver's process group, once.
+- A paused process stays paused until its run is stopped, or until its solver has left it behind and the run has lasted `--grace`. From then on it's woken within about 0.1 s, each time that it's paused. That takes Linux's /proc, and without it a stop only wakes the solver's process group, once.
 - A later sweep repeats interrupted runs, crashes and malformed output by itself. That includes a run that "printed no residual", though one that an older version recorded as not converged stays so, and one that also crashed or left processes running is reported for that. It repeats a run that diverged, stalled, ran out of time or didn't converge only with `--retry`, even after the wrapper, `--solver` or `--residual` has changed. It repeats no step that halfway cases have got past.
 - A sweep has begun in a folder once its journal has a whole line. Until then, even an empty table, or a hidden file or an empty folder inside logs/ or runs/, is in a first sweep's way.
 - A sweep whose folder is moved or replaced finds out when its next run ends. It then stops its solvers, writes no table and exits with 1.

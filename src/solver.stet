@@ -202,13 +202,14 @@ fn Solver.watch(self, child: exec.Child, edit output: Output) -> Ending? {
   claim before Output.wait_for_chunk(watched, _) { watched.monitor.hopeless is none }
 
   started = Clock.monotonic()
-  var looked = started
+  var looked = started + @grace
   while not Exec.has_ended(child) {
     if output.monitor.hopeless is some(failure) { return :failed(failure) }
     if tasks.is_canceled() { return :interrupted }
     if Clock.monotonic() - started >= @time_limit { return :failed(:timed_out) }
 
-    // What a solver leaves behind gets SIGTERM with no call of `stop`.
+    // What a solver leaves behind gets SIGTERM with no call of `stop`, but never in the run's first
+    // `grace`.
     if is_due(edit looked) and processes.has_exited(Exec.pid(child)) { wake(child) }
 
     chunk = output.wait_for_chunk(child)
@@ -246,8 +247,7 @@ fn wake(child: exec.Child) {
     if processes.is_paused(pid) { readers.push(pid) }
   }
 
-  // One that goes back to reading the terminal pauses its whole group, so the rest go on without
-  // it.
+  // One that goes back to reading the terminal pauses its whole group, so wake the rest again.
   if readers.is_empty() { return }
   for pid in processes.find_paused(Exec.pid(child)) {
     if not readers.has(pid) { _ = ProcessControl.signal(pid, :cont) }
