@@ -1,35 +1,30 @@
 // These tests run the real main on a simulated machine, with the solver in fake_solver.tests.
-import csv
 import exec
-import server/scenarios {
-  CommandResult, read_file, remove_file, run_command, start_command, wait, write_file,
-}
+import server/scenarios { CommandResult, remove_file, run_command, start_command, wait, write_file }
 import ./fake_solver { LicenseServer, Seats }
+import ./machine { saved, saved_column, with_machine }
 
 with scenarios, LicenseServer = Seats {}
 
 fn with_licenses(total: Int, scene: fn()) {
   LicenseServer.set_total(total)
-  scenarios.run(main, autostart: false, other_programs: _ => fake_solver.run(), scene)
+  with_machine(solver: () => fake_solver.run(), scene)
 }
 
 fn solve(options: Str) -> CommandResult { run_command("run wing --solver cfd {options}") }
 
-fn saved(name: Str) -> Text { read_file("wing/{name}") else panic("{name} is missing") }
-
 // The folder that a run's solver was given, from wing/ on.
-fn run_folder(id: Str) -> Text {
+fn run_folder(id: Int) -> Text {
   words = Exec.calls.last_where(call => call[3].ends_with("/{id}")) else panic("the run started")
   words[3].cut_text("/wing/").1 else panic("it's in the sweep's folder")
 }
 
 // Every settled run's chain has to be the one that the solver itself saw.
 fn expect_exact_chains() {
-  text = saved("runs.csv")
-  var rows = csv.named_reader(text, ',')
-  while rows.next() {
-    if rows.get("outcome") != "settled" { continue }
-    expect saved("{run_folder(rows.row[0])}/solution").lines().last() == rows.get("chain")
+  chains = saved_column("runs.csv", "chain")
+  for id, outcome in saved_column("runs.csv", "outcome") {
+    if outcome != "settled" { continue }
+    expect saved("{run_folder(id)}/solution").lines().last() == chains[id]
   }
 }
 
@@ -103,7 +98,7 @@ test "a missing solver ends the sweep" {
 }
 
 test "a wrong option is refused before anything runs" {
-  with_licenses(0, () => {
+  with_machine(() => {
     for option in [
       "--licenses 0",
       "--licenses 1001",
@@ -173,7 +168,7 @@ test "a seed that has been deleted isn't passed to the solver" {
     write_file("copy/journal.jsonl", saved("journal.jsonl"))
     result = run_command("run copy --solver cfd --speeds 1,2 --angles 0")
     expect result.exit_code == 1 and LicenseServer.checkouts() == 1
-    expect result.stderr == "neighbor: run 1: \"copy/{run_folder("0")}\": no such file or folder\n"
+    expect result.stderr == "neighbor: run 1: \"copy/{run_folder(0)}\": no such file or folder\n"
   })
 }
 
@@ -185,7 +180,7 @@ test "after a fault nothing more is started, and the run in progress is still re
     // The cold start takes one license, and the step from the missing seed takes the other.
     result = run_command("run copy --solver cfd --speeds 1 --angles 0:6:2 --from 1,6 --licenses 2")
     expect result.exit_code == 1 and LicenseServer.checkouts() == 2
-    expect read_file("copy/lift.csv") == "angle\\speed,1\n0,1\n2,\n4,\n6,1\n"
+    expect saved("lift.csv", "copy") == "angle\\speed,1\n0,1\n2,\n4,\n6,1\n"
   })
 }
 
@@ -313,7 +308,7 @@ fn failed_with(outcome: Str) -> CommandResult {
 test "a residual line with more words or fewer fails its run" {
   output =
     each("residual 1e-7\n{answer}residual nan at step 4\n", "residual\nresidual 1e-7\n{answer}")
-  with_licenses(0, () => {
+  with_machine(() => {
     expect solve_printing(output) == failed_with("printed a negative or unreadable residual")
   })
 }
@@ -326,7 +321,7 @@ test "a run that's falling steadily after its flow readjusts goes on to settle" 
     step += 1
   }
 
-  with_licenses(0, () => {
+  with_machine(() => {
     result = solve_printing(output + answer)
     expect result.exit_code == 0 and result.stdout == settled_in("1 run")
   })
@@ -338,7 +333,7 @@ fn solve_impatiently(residuals: Str, warm_up: Int = 0) -> CommandResult {
 }
 
 test "a run is spared again once it has reached a new low" {
-  with_licenses(0, () => {
+  with_machine(() => {
     result = solve_impatiently("1 8 6 4 0.5 9 7 5 1e-7")
     expect result.exit_code == 0 and result.stdout == settled_in("1 run")
   })
@@ -346,26 +341,26 @@ test "a run is spared again once it has reached a new low" {
 
 test "a run isn't spared twice with no new low, nor for a fall of under 1%" {
   residuals = each("1 8 6 4 3 9 7 5 1e-7", "1 2 4 3.97 1e-7")
-  with_licenses(0, () => {
+  with_machine(() => {
     expect solve_impatiently(residuals) == failed_with("stalled")
   })
 }
 
 test "a run that keeps relapsing has stalled" {
-  with_licenses(0, () => {
+  with_machine(() => {
     expect solve_impatiently("1e-3 9e-7 1e-3 9e-7 1e-3 1e-7 1e-3 9e-7") == failed_with("stalled")
   })
 }
 
 test "a relapse in the warm-up doesn't count, and nor does staying unconverged after one" {
-  with_licenses(0, () => {
+  with_machine(() => {
     result = solve_impatiently("9e-7 1e-3 9e-7 1e-3 9e-7 1e-3 1e-4 9e-7 9e-7 9e-7 9e-7", warm_up: 2)
     expect result.exit_code == 0 and result.stdout == settled_in("1 run")
   })
 }
 
 test "a wrapper that printed no residual is run again once it's mended, with no --retry" {
-  with_licenses(0, () => {
+  with_machine(() => {
     first = solve_printing("Residual: 1e-7\n{answer}")
     expect solve_printing("residual 1e-7\n{answer}") == CommandResult {
       stdout: settled_in("2 runs"),
@@ -377,7 +372,7 @@ test "a wrapper that printed no residual is run again once it's mended, with no 
 }
 
 test "an older journal keeps its outcomes, even for a run that printed no residual" {
-  with_licenses(0, () => {
+  with_machine(() => {
     write_file("wing/logs/0.out", "Residual: 1e-7\n{answer}")
     write_file(
       "wing/journal.jsonl",
@@ -395,7 +390,7 @@ test "an older journal keeps its outcomes, even for a run that printed no residu
 
 test "a first sweep refuses a folder where it would replace a table or a log" {
   (name, text) = each(("lift.csv", "angle,tunnel\n0,0.21\n"), ("logs/0.out", "tunnel log\n"))
-  with_licenses(0, () => {
+  with_machine(() => {
     write_file("wing/{name}", text)
     result = solve_printing("residual 1e-7\n{answer}")
     expect saved(name) == text
@@ -404,7 +399,7 @@ test "a first sweep refuses a folder where it would replace a table or a log" {
 }
 
 test "other files are no obstacle to a first sweep" {
-  with_licenses(0, () => {
+  with_machine(() => {
     write_file("wing/tunnel.csv", "angle,tunnel\n0,0.21\n")
     write_file("wing/mesh/lift.csv", "mine\n")
     result = solve_printing("residual 1e-7\n{answer}")

@@ -6,7 +6,7 @@ import server/scenarios {
   CommandResult, check_concurrent, power_loss, read_file, run_command, start_command, wait,
   write_file,
 }
-import ./main as command
+import ./machine { saved, with_machine }
 
 with scenarios
 
@@ -53,13 +53,11 @@ const first_summary = """
   """
 
 fn with_swept_wing(scene: fn()) {
-  scenarios.run(command.main, autostart: false, other_programs: _ => solver(), () => {
+  with_machine(solver: solver, () => {
     expect run_command(sweep).stdout == first_summary
     scene()
   })
 }
-
-fn saved(name: Str) -> Text { read_file("wing/{name}") else panic("{name} is missing") }
 
 fn sheets() -> List<Text> {
   ["lift", "drag", "runs", "disagreements"].map(name => saved("{name}.csv"))

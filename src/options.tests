@@ -1,17 +1,16 @@
 // Each test gives the real main an option, and looks for its effect on either side of its value.
-import csv
 import exec { Script, ScriptStep }
 import io
 import system
-import server/scenarios { read_file, run_command }
-import ./main as command
+import server/scenarios { run_command }
+import ./machine { saved_column, with_machine }
 
 with scenarios
 
 // Runs a sweep whose solver prints `output(angle, folder, has_seed)`, and gives `check` its
 // summary.
 fn sweep_with(options: Str, output: concurrent fn(Str, Str, Bool) -> Text, check: fn(Str)) {
-  scenarios.run(command.main, autostart: false, other_programs: _ => print_output(output), () => {
+  with_machine(solver: () => print_output(output), () => {
     check(run_command("run wing --solver cfd {options}").stdout)
   })
 }
@@ -24,24 +23,13 @@ fn print_output(output: fn(Str, Str, Bool) -> Text) -> u8 {
 
 fn settling(lift: Str, drag: Str) -> Text { "residual 0\nlift {lift}\ndrag {drag}\n" }
 
-// One column of runs.csv.
-fn column(name: Str) -> List<Text> {
-  text = read_file("wing/runs.csv") else panic("the sweep wrote its runs")
-  var rows = csv.named_reader(text, ','), cells = List<Text>()
-  while rows.next() {
-    cells.push(rows.get(name) else panic("there's no such column"))
-  }
-
-  cells
-}
-
 // Sweeps a single case, and expects what came of it and how many seconds that took.
 fn expect_outcome(options: Str, script: Script, outcome: Str, seconds: Int = 0) {
-  scenarios.run(command.main, autostart: false, () => {
+  with_machine(() => {
     Exec.register("cfd", script)
     started = Clock.monotonic()
     _ = run_command("run wing --solver cfd --speeds 1 --angles 0 {options}")
-    expect column("outcome") == [outcome]
+    expect saved_column("runs.csv", "outcome") == [outcome]
     expect (Clock.monotonic() - started).seconds() == seconds
   })
 }
@@ -77,8 +65,8 @@ test "every --from is started cold, in place of the easiest case" {
     "--speeds 1 --angles 0:3:1 {options}",
     (_, _, _) => settling("1", "1"),
     _ => {
-      approaches = column("approach")
-      all = column("angle")
+      approaches = saved_column("runs.csv", "approach")
+      all = saved_column("runs.csv", "angle")
       cold = List.filled_by(all.size, id => id).filter(id => approaches[id] == "from a cold start")
       expect cold.map(id => all[id]).join(" ") == angles
     },
@@ -90,7 +78,7 @@ test "--check chooses the sides that a case is approached from" {
   sweep_with(
     "--speeds 1,2 --angles 0,1 {options}",
     (_, _, _) => settling("1", "1"),
-    _ => { expect column("run").size == runs },
+    _ => { expect saved_column("runs.csv", "run").size == runs },
   )
 }
 
@@ -102,7 +90,7 @@ test "--branches limits how many of a case's answers seed its neighbor" {
     "--speeds 1 --angles 0,1 {options}",
     (_, folder, _) => settling(folder.cut_last('/').1 else folder, "1"),
     _ => {
-      expect column("angle").count(angle => angle == "1") == branches
+      expect saved_column("runs.csv", "angle").count(angle => angle == "1") == branches
     },
   )
 }
@@ -112,7 +100,9 @@ test "--halvings limits how often a failed step is halved" {
   sweep_with(
     "--speeds 1 --angles 0,8 {options}",
     (angle, _, _) => if angle == "0" { settling("1", "1") } else { "residual nan\n" },
-    _ => { expect column("angle").join(" ") == "0 {angles} 8" },
+    _ => {
+      expect saved_column("runs.csv", "angle").join(" ") == "0 {angles} 8"
+    },
   )
 }
 

@@ -5,7 +5,7 @@ import server/scenarios { CommandResult, read_file, run_command, start_command, 
 import ./answers { Tolerance }
 import ./helpers { add_run, at, grid_of, lift_of, set_mark }
 import ./ledger { Attempt, Ledger }
-import ./main as command
+import ./machine { saved, with_machine }
 import ./outcomes { Outcome }
 
 with scenarios
@@ -89,16 +89,12 @@ fn solver() -> u8 {
   0
 }
 
-fn with_solver(scene: fn()) {
-  scenarios.run(command.main, autostart: false, other_programs: _ => solver(), scene)
-}
-
 const sweep = "run wing --solver cfd --speeds 0.6,0.4 --angles 2,0,-2 --halvings 1"
 const slow_lines = "0.4,-2,-1.005,0.02,5\n0.4,0,1,0.02,0\n0.4,2,3.004,0.02,4\n"
 const fast_lines = "0.6,-2,-1.009,0.03,9\n0.6,0,1.003,0.03,3\n"
 
 fn with_swept_wing(scene: fn()) {
-  with_solver(() => {
+  with_machine(solver: solver, () => {
     result = run_command(sweep)
     expect result.exit_code == 3 and result.stdout == """
       Lift
@@ -198,7 +194,7 @@ test "the polar uses the latest sweep's grid" {
 }
 
 test "during a sweep, the polar has the results so far, which may be none" {
-  with_solver(() => {
+  with_machine(solver: solver, () => {
     process = start_command(sweep)
     wait(5s)
     expect run_command("polar wing") == listing("")
@@ -212,16 +208,16 @@ test "during a sweep, the polar has the results so far, which may be none" {
 
 test "the polar is read from the journal, and mends neither a torn line nor an empty table" {
   with_swept_wing(() => {
-    journal = (read_file("wing/journal.jsonl") else panic("it was swept")) + `{"event":"mar`
+    journal = saved("journal.jsonl") + `{"event":"mar`
     write_file("wing/journal.jsonl", journal)
     write_file("wing/lift.csv", "")
     expect run_command("polar wing") == listing(slow_lines + fast_lines)
-    expect read_file("wing/journal.jsonl") == journal and read_file("wing/lift.csv") == ""
+    expect saved("journal.jsonl") == journal and saved("lift.csv") == ""
   })
 }
 
 test "a folder with no sweep has no polar" {
-  with_solver(() => {
+  with_machine(solver: solver, () => {
     write_file("unused/notes", "")
     write_file("empty/journal.jsonl", "")
     folder = each("missing", "unused", "empty")
@@ -251,7 +247,7 @@ fn stalling_solver() -> u8 {
 }
 
 test "the polar keeps both sides of a disagreement, and leaves out an answer that only agrees" {
-  scenarios.run(command.main, autostart: false, other_programs: _ => stalling_solver(), () => {
+  with_machine(solver: stalling_solver, () => {
     result = run_command("run wing --solver cfd --speeds 0.4 --angles 0,2")
     expect result.exit_code == 0 and result.stdout == """
       Lift

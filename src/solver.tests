@@ -1,5 +1,6 @@
 import exec { Script, ScriptStep }
-import server/scenarios { power_loss, read_file, run_command, set_disk_fault, start_command, wait }
+import server/scenarios { power_loss, run_command, set_disk_fault, start_command, wait }
+import ./machine { saved, with_machine }
 
 with scenarios
 
@@ -28,7 +29,7 @@ fn run_one() -> u8 {
 }
 
 fn expect_run(script: Script, expected: Str, arguments: Str = "") {
-  scenarios.run(run_one, autostart: false, () => {
+  with_machine(program: run_one, () => {
     Exec.register("cfd", script)
     expect run_command("--solver cfd {arguments}").stdout == "{expected}\n"
   })
@@ -81,16 +82,16 @@ fn flood() -> Text { "x".repeat(300_000) }
 
 test "what a stopped run prints is logged, and neither holds it up nor changes its outcome" {
   steps: List<ScriptStep> = [:sleep(65s), :stdout("{flood()}\n"), blows_up]
-  scenarios.run(run_one, autostart: false, () => {
+  with_machine(program: run_one, () => {
     Exec.register("cfd", Script { steps, ignores_signals: true })
     expect run_command("--solver cfd").stdout == "ran out of time after 65s\n"
-    expect read_file("wing/logs/0.out") == "{flood()}\nresidual nan\n"
+    expect saved("logs/0.out") == "{flood()}\nresidual nan\n"
   })
 }
 
 test "a full disk isn't a failed case, and the solver still gets its time to exit" {
   steps: List<ScriptStep> = [:sleep(2s), converges, :stdout(flood()), :sleep(5s)]
-  scenarios.run(run_one, autostart: false, () => {
+  with_machine(program: run_one, () => {
     Exec.register("cfd", Script { steps, ignores_signals: true })
     process = start_command("--solver cfd")
     wait(1s)
@@ -116,10 +117,10 @@ fn replace_folder() -> u8 {
 }
 
 test "a solution survives a power cut, even if the solver made its folder afresh" {
-  scenarios.run(run_one, autostart: false, other_programs: _ => replace_folder(), () => {
+  with_machine(program: run_one, solver: replace_folder, () => {
     expect run_command("--solver cfd").stdout == "settled after 0s\n"
     power_loss()
-    expect read_file("wing/runs/sweep/0/solution") == "solved"
+    expect saved("runs/sweep/0/solution") == "solved"
   })
 }
 
@@ -156,7 +157,7 @@ test "the monitor gets every line, however the output is cut into pieces" (
   }
 
   steps.push(:stdout(rest))
-  scenarios.run(run_one, autostart: false, () => {
+  with_machine(program: run_one, () => {
     Exec.register("cfd", Script { steps })
     expect run_command("--solver cfd").stderr == "{monitor.outcome(:clean)}\n"
   })

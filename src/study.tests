@@ -1,12 +1,11 @@
 // These tests run the real main, in folders that it doesn't have to itself.
-import csv
 import exec { Script }
 import sockets
 import tasks
 import server/scenarios {
   HostProcess, main_host, read_file, remove_file, run_command, start_command, wait, write_file,
 }
-import ./main as command
+import ./machine { saved_column, with_machine }
 
 with scenarios
 
@@ -40,7 +39,7 @@ test "a first sweep harms nothing that it finds, and is only refused for what's 
   has_empty_folders: Bool,
   leftover: Leftover,
 ) {
-  scenarios.run(command.main, autostart: false, () => {
+  with_machine(() => {
     Exec.register("cfd", Script { steps: [:stdout("residual 0\nlift 1\ndrag 1\n")] })
     text = if are_empty { "" } else { "mine" }
     for belonging in belongings { write_file("wing/{belonging.path}", text) }
@@ -112,16 +111,10 @@ fn delete_wing() {
   main_host().run_function(() => io.remove_tree("wing") catch e { panic("{e}") })
 }
 
-// The values of a table's only speed, by rising angle.
-fn column(path: Str) -> List<Text> {
-  text = read_file(path) else panic("{path} is missing")
-  csv.rows(text, ',')[1..].map(row => row[1])
-}
-
 // Each angle has to have grown from the solution of the angle before it.
 fn expect_true_seeds(folder: Str) {
-  lifts = column("{folder}/lift.csv")
-  expect column("{folder}/drag.csv") == ["0"] + lifts[..lifts.size - 1]
+  lifts = saved_column("lift.csv", "1", folder)
+  expect saved_column("drag.csv", "1", folder) == ["0"] + lifts[..lifts.size - 1]
 }
 
 type Angle = Int where 0 <= it <= 2
@@ -148,33 +141,28 @@ test "a folder's solutions and tables are safe from the sweeps that had its name
   replacements: Replacements,
   makes_folder: Bool,
 ) {
-  scenarios.run(
-    command.main,
-    autostart: false,
-    other_programs: _ => stamping_solver(makes_folder),
-    () => {
-      expect run_command(sweep_of("wing", 0)).exit_code == 0
+  with_machine(solver: () => stamping_solver(makes_folder), () => {
+    expect run_command(sweep_of("wing", 0)).exit_code == 0
 
-      var old_sweeps = List<HostProcess>()
-      for round, replacement in replacements {
-        old_sweeps.push(replacement.carry_out(round))
-        expect run_command(sweep_of("wing", replacement.last_angle)).exit_code == 0
-      }
+    var old_sweeps = List<HostProcess>()
+    for round, replacement in replacements {
+      old_sweeps.push(replacement.carry_out(round))
+      expect run_command(sweep_of("wing", replacement.last_angle)).exit_code == 0
+    }
 
-      lifts = column("wing/lift.csv")
-      wait(11m)
-      expect old_sweeps.all(process => process.exit_code() is some(1 | 137))
-      expect column("wing/lift.csv") == lifts
+    lifts = saved_column("lift.csv", "1")
+    wait(11m)
+    expect old_sweeps.all(process => process.exit_code() is some(1 | 137))
+    expect saved_column("lift.csv", "1") == lifts
 
-      expect run_command(sweep_of("wing", 3)).exit_code == 0
-      expect_true_seeds("wing")
-    },
-  )
+    expect run_command(sweep_of("wing", 3)).exit_code == 0
+    expect_true_seeds("wing")
+  })
 }
 
 test "a folder carries on from an older version's runs and its own, even if it's moved or copied" {
   is_moved = each(false, true)
-  scenarios.run(command.main, autostart: false, other_programs: _ => stamping_solver(), () => {
+  with_machine(solver: () => stamping_solver(), () => {
     write_file("wing/runs/0/solution", "7")
     write_file(
       "wing/journal.jsonl",

@@ -1,8 +1,7 @@
 // Whole sweeps, whose grids, solver, interruptions and withdrawals are all drawn.
-import csv
-import server/scenarios { HostProcess, power_loss, read_file, run_command, start_command, wait }
+import server/scenarios { HostProcess, power_loss, run_command, start_command, wait }
 import ./drawn_solver { Behaviors, Levels, Seen, Testimony, Witness }
-import ./main as command
+import ./machine { saved, saved_rows, with_machine }
 import ./planner { Check }
 
 with scenarios, Witness = Testimony {}
@@ -79,19 +78,13 @@ fn announced(log: Str) -> List<Int> {
   })
 }
 
-// The rows below the headings.
-fn sheet(name: Str) -> List<List<Text>> {
-  text = read_file("wing/{name}.csv") else panic("{name}.csv is missing")
-  csv.rows(text, ',')[1..].map(row => row)
-}
-
 data Solved { id: Int, speed: Text, angle: Text, levels: Levels }
 
 // Each run that's listed as settled really did, with that case, that answer and that chain.
 fn checked_results() -> List<Solved> {
   seen = Witness.runs()
   var results = List<Solved>()
-  for id, row in sheet("runs") {
+  for id, row in saved_rows("runs.csv") {
     [run, speed, angle, _, _, outcome, lift, drag, chain] = row else panic("a run has nine cells")
     expect run == "{id}" and outcome != "hasn't finished"
     if seen.get(id) is some(real) {
@@ -147,7 +140,7 @@ fn expect_cell(lift_cell: Str, drag_cell: Str, answers: [Levels]) {
 
 // Returns whether every case has an answer.
 fn check_tables(settings: Settings, results: [Solved], summary: Str) -> Bool {
-  (lifts, drags) = (sheet("lift"), sheet("drag"))
+  (lifts, drags) = (saved_rows("lift.csv"), saved_rows("drag.csv"))
   var unsolved = List<Text>()
   for column, speed in settings.speed_list() {
     for row, angle in settings.angle_list() {
@@ -169,12 +162,12 @@ fn check_tables(settings: Settings, results: [Solved], summary: Str) -> Bool {
 // The polar has the answers that were saved in the tables. Which run each names goes by the order
 // in which the journal's runs ended.
 fn expected_polar(settings: Settings, results: [Solved]) -> Text {
-  journal = read_file("wing/journal.jsonl") else panic("the journal is missing")
+  journal = saved("journal.jsonl")
   by_end = results.sorted_by(
     each => journal.find_bytes("\"ended\",\"run\":{each.id},") else panic("the run has ended")
   )
 
-  (lift_table, drag_table) = (sheet("lift"), sheet("drag"))
+  (lift_table, drag_table) = (saved_rows("lift.csv"), saved_rows("drag.csv"))
   var text = "speed,angle,lift,drag,run\n"
   for column, speed in settings.speed_list() {
     for row, angle in settings.angle_list() {
@@ -198,36 +191,31 @@ test "a sweep tells the truth, whatever its grid, its solver, its interruptions 
   interruptions: Interruptions,
   settings: Settings,
 ) {
-  scenarios.run(
-    command.main,
-    autostart: false,
-    other_programs: _ => drawn_solver.run(behaviors),
-    () => {
-      var log = ""
-      for interrupted in interruptions {
-        log.add(interrupted.carry_out())
-        for id in interrupted.toggled { toggle_mark(id, log) }
-      }
+  with_machine(solver: () => drawn_solver.run(behaviors), () => {
+    var log = ""
+    for interrupted in interruptions {
+      log.add(interrupted.carry_out())
+      for id in interrupted.toggled { toggle_mark(id, log) }
+    }
 
-      process = settings.start()
-      exit_code = process.wait_for_exit(1h)
-      expect Witness.in_use() == 0
+    process = settings.start()
+    exit_code = process.wait_for_exit(1h)
+    expect Witness.in_use() == 0
 
-      results = checked_results()
-      is_complete = check_tables(settings, results, process.stdout())
-      expect exit_code == if is_complete { 0 } else { 3 }
-      expect run_command("report wing").stdout == process.stdout()
-      expect run_command("polar wing").stdout == expected_polar(settings, results)
+    results = checked_results()
+    is_complete = check_tables(settings, results, process.stdout())
+    expect exit_code == if is_complete { 0 } else { 3 }
+    expect run_command("report wing").stdout == process.stdout()
+    expect run_command("polar wing").stdout == expected_polar(settings, results)
 
-      disputed = results.filter(each => is_disputed(answers_at(results, each.speed, each.angle)))
-      expect sheet("disagreements").map(row => row[0]).sorted()
-        == disputed.map(each => "{each.id}").sorted()
+    disputed = results.filter(each => is_disputed(answers_at(results, each.speed, each.angle)))
+    expect saved_rows("disagreements.csv").map(row => row[0]).sorted()
+      == disputed.map(each => "{each.id}").sorted()
 
-      // No result that was announced has been lost.
-      runs = sheet("runs")
-      for id in announced(log) {
-        expect results.any(each => each.id == id) or runs[id][5].starts_with("withdrawn")
-      }
-    },
-  )
+    // No result that was announced has been lost.
+    runs = saved_rows("runs.csv")
+    for id in announced(log) {
+      expect results.any(each => each.id == id) or runs[id][5].starts_with("withdrawn")
+    }
+  })
 }
