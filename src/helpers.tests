@@ -27,3 +27,11 @@ pub fn set_mark(edit ledger: Ledger, id: RunId, reason: Reason?) {
   if not ledger.has_settled(id) { panic("the run hasn't settled") }
   ledger.set_mark(id, reason)
 }
+
+// What a solver prints at the end of a run.
+pub const answer_lines = "lift 0.5\ndrag 1e-2\n"
+
+// The output of a run that prints these residuals, and then its answer.
+pub fn output_of(residuals: Str) -> Text {
+  residuals.words().map(value => "residual {value}\n").join("") + answer_lines
+}

@@ -2,6 +2,7 @@
 import exec
 import server/scenarios { CommandResult, remove_file, run_command, start_command, wait, write_file }
 import ./fake_solver { LicenseServer, Seats }
+import ./helpers { answer_lines, output_of }
 import ./machine { saved, saved_column, with_machine }
 
 with scenarios, LicenseServer = Seats {}
@@ -271,17 +272,15 @@ fn solve_printing(output: Str, options: Str = "") -> CommandResult {
   solve("--speeds 0.4 --angles 0 {options}")
 }
 
-const answer = "lift 1\ndrag 0.1\n"
-
 fn settled_in(runs: Str) -> Text {
   """
     Lift
     angle\\speed  0.4
-    0            1
+    0            0.5
 
     Drag
     angle\\speed  0.4
-    0            0.1
+    0            0.01
 
     Solved 1 of 1 case in {runs}, with 0 disagreements.
 
@@ -306,30 +305,31 @@ fn failed_with(outcome: Str) -> CommandResult {
 }
 
 test "a residual line with more words or fewer fails its run" {
-  output =
-    each("residual 1e-7\n{answer}residual nan at step 4\n", "residual\nresidual 1e-7\n{answer}")
+  output = each(
+    "residual 1e-7\n{answer_lines}residual nan at step 4\n",
+    "residual\nresidual 1e-7\n{answer_lines}",
+  )
   with_machine(() => {
     expect solve_printing(output) == failed_with("printed a negative or unreadable residual")
   })
 }
 
 test "a run that's falling steadily after its flow readjusts goes on to settle" {
-  var output = "", residual = 1e-4, step = 0
+  var residuals = "", residual = 1e-4, step = 0
   while residual > 1e-7 {
-    output.add("residual {residual}\n")
+    residuals.add("{residual} ")
     residual *= if step < 30 { 1.2 } else { 0.985 }
     step += 1
   }
 
   with_machine(() => {
-    result = solve_printing(output + answer)
+    result = solve_printing(output_of(residuals))
     expect result.exit_code == 0 and result.stdout == settled_in("1 run")
   })
 }
 
 fn solve_impatiently(residuals: Str, warm_up: Int = 0) -> CommandResult {
-  output = residuals.words().map(value => "residual {value}\n").join("") + answer
-  solve_printing(output, "--warm-up {warm_up} --patience 3")
+  solve_printing(output_of(residuals), "--warm-up {warm_up} --patience 3")
 }
 
 test "a run is spared again once it has reached a new low" {
@@ -361,8 +361,8 @@ test "a relapse in the warm-up doesn't count, and nor does staying unconverged a
 
 test "a wrapper that printed no residual is run again once it's mended, with no --retry" {
   with_machine(() => {
-    first = solve_printing("Residual: 1e-7\n{answer}")
-    expect solve_printing("residual 1e-7\n{answer}") == CommandResult {
+    first = solve_printing("Residual: 1e-7\n{answer_lines}")
+    expect solve_printing(output_of("1e-7")) == CommandResult {
       stdout: settled_in("2 runs"),
       stderr: "run 1 at 0.4,0 from a cold start settled\n",
     }
@@ -373,7 +373,7 @@ test "a wrapper that printed no residual is run again once it's mended, with no 
 
 test "an older journal keeps its outcomes, even for a run that printed no residual" {
   with_machine(() => {
-    write_file("wing/logs/0.out", "Residual: 1e-7\n{answer}")
+    write_file("wing/logs/0.out", "Residual: 1e-7\n{answer_lines}")
     write_file(
       "wing/journal.jsonl",
       [
@@ -392,7 +392,7 @@ test "a first sweep refuses a folder where it would replace a table or a log" {
   (name, text) = each(("lift.csv", "angle,tunnel\n0,0.21\n"), ("logs/0.out", "tunnel log\n"))
   with_machine(() => {
     write_file("wing/{name}", text)
-    result = solve_printing("residual 1e-7\n{answer}")
+    result = solve_printing(output_of("1e-7"))
     expect saved(name) == text
     expect result.exit_code == 1 and result.stdout == "" and result.stderr.contains(name)
   })
@@ -402,7 +402,7 @@ test "other files are no obstacle to a first sweep" {
   with_machine(() => {
     write_file("wing/tunnel.csv", "angle,tunnel\n0,0.21\n")
     write_file("wing/mesh/lift.csv", "mine\n")
-    result = solve_printing("residual 1e-7\n{answer}")
+    result = solve_printing(output_of("1e-7"))
     expect result.exit_code == 0 and result.stdout == settled_in("1 run")
   })
 }

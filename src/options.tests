@@ -3,6 +3,7 @@ import exec { Script, ScriptStep }
 import io
 import system
 import server/scenarios { run_command }
+import ./helpers { output_of }
 import ./machine { saved_column, with_machine }
 
 with scenarios
@@ -34,10 +35,9 @@ fn expect_outcome(options: Str, script: Script, outcome: Str, seconds: Int = 0) 
   })
 }
 
-// A solver that prints these residuals, and then its answer.
-fn history(residuals: Str) -> Script {
-  lines = residuals.words().map(value => "residual {value}\n").join("")
-  Script { steps: [:stdout("{lines}lift 1\ndrag 1\n")] }
+// Sweeps a single case whose solver prints these residuals, and then its answer.
+fn expect_verdict(options: Str, residuals: Str, outcome: Str) {
+  expect_outcome(options, Script { steps: [:stdout(output_of(residuals))] }, outcome)
 }
 
 test "lift and drag each have their own tolerance" {
@@ -113,7 +113,7 @@ test "--residual is what the last residual has to meet" {
     ("--residual 0.5", "0.5", "settled"),
     ("--residual 0.5", "0.51", "ended without converging"),
   )
-  expect_outcome(options, history(residuals), outcome)
+  expect_verdict(options, residuals, outcome)
 }
 
 test "--blow-up is how far a residual may grow" {
@@ -123,19 +123,19 @@ test "--blow-up is how far a residual may grow" {
     ("--blow-up 5", "1 5 0", "settled"),
     ("--blow-up 5", "1 5.1 0", "diverged"),
   )
-  expect_outcome("--warm-up 0 {options}", history(residuals), outcome)
+  expect_verdict("--warm-up 0 {options}", residuals, outcome)
 }
 
 test "--patience is how long a residual may stay level" {
   (options, patience) = each(("", 200), ("--patience 4", 4))
   (extra, outcome) = each((0, "settled"), (1, "stalled"))
-  expect_outcome("--warm-up 0 {options}", history("1 ".repeat(patience + extra) + "0"), outcome)
+  expect_verdict("--warm-up 0 {options}", "1 ".repeat(patience + extra) + "0", outcome)
 }
 
 test "--warm-up is how many residuals aren't judged" {
   (options, warm_up) = each(("", 10), ("--warm-up 3", 3))
   (extra, outcome) = each((0, "settled"), (1, "diverged"))
-  expect_outcome(options, history("1 ".repeat(warm_up + extra) + "1e9 0"), outcome)
+  expect_verdict(options, "1 ".repeat(warm_up + extra) + "1e9 0", outcome)
 }
 
 test "--time-limit stops a run, and there's none without it" {

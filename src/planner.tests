@@ -114,6 +114,21 @@ fn drawn_outcome(failing: Percent) -> Outcome {
   if Sim.below(100) < failing { :failed(:diverged) } else { lift_of(Number(Sim.below(1000))) }
 }
 
+// Each unsolved case has had a cold start and a step from each solved neighbor, and a new planner
+// finds nothing more to run.
+fn expect_nothing_untried(plan: Plan, ledger: Ledger) {
+  for point in plan.grid.points().filter(point => not ledger.is_solved(point)) {
+    seeds = ledger.runs.filter(run => run.attempt.point == point).map(run => run.attempt.seed)
+    expect seeds.has(none)
+    for neighbor in plan.grid.neighbors(point) {
+      if ledger.standing_at(neighbor).first() is some(seed) { expect seeds.has(seed) }
+    }
+  }
+
+  var resumed = Planner(plan)
+  expect resumed.next(ledger) is none
+}
+
 test "whatever the solver does, the sweep ends with every case tried" (
   licenses: Licenses,
   check: Check,
@@ -129,19 +144,8 @@ test "whatever the solver does, the sweep ends with every case tried" (
     (_, _) => drawn_outcome(failing),
   )
 
-  for point in plan.grid.points() {
-    if ledger.is_solved(point) { continue }
-    seeds = ledger.runs.filter(run => run.attempt.point == point).map(run => run.attempt.seed)
-    expect seeds.has(none)
-    for neighbor in plan.grid.neighbors(point) {
-      if ledger.standing_at(neighbor).first() is some(seed) { expect seeds.has(seed) }
-    }
-  }
-
+  expect_nothing_untried(plan, ledger)
   expect Set.of(ledger.runs.map(run => run.attempt)).size == ledger.runs.size
-
-  var resumed = Planner(plan)
-  expect resumed.next(ledger) is none
 }
 
 type Steps = Int where 0 <= it <= 30
@@ -212,15 +216,6 @@ test "whatever is marked between sweeps, each fills the grid from the answers th
       expect repeated.is_empty() or (round.retries and not repeated.any(run => run.stands()))
     }
 
-    for point in plan.grid.points().filter(point => not ledger.is_solved(point)) {
-      seeds = ledger.runs.filter(run => run.attempt.point == point).map(run => run.attempt.seed)
-      expect seeds.has(none)
-      for neighbor in plan.grid.neighbors(point) {
-        if ledger.standing_at(neighbor).first() is some(seed) { expect seeds.has(seed) }
-      }
-    }
-
-    var resumed = Planner(plan)
-    expect resumed.next(ledger) is none
+    expect_nothing_untried(plan, ledger)
   }
 }
