@@ -1,6 +1,7 @@
 #!/bin/sh
 # A batch system ends a job by signaling all its processes at once, and not only the sweep.
 set -eu
+. "$(dirname "$0")/helpers.sh"
 
 cat > solver <<'END'
 #!/bin/sh
@@ -17,7 +18,7 @@ chmod +x solver
 
 "$PROGRAM" run wing --solver ./solver --speeds 1 --angles 0 > out 2> err &
 sweep=$!
-for _ in $(seq 300); do test -s pids || sleep 0.1; done
+await 'test -s pids'
 
 # The sweep is paused so that it hears of the signal and of its solver's exit together.
 kill -STOP "$sweep"

@@ -2,6 +2,7 @@
 # Checks with real processes that a solver gets to clean up however its sweep ends, and that the next
 # sweep waits for it. The folder `job` is a job on a cluster, which holds the one license.
 set -eu
+. "$(dirname "$0")/helpers.sh"
 
 cat > solver <<'END'
 #!/bin/sh
@@ -30,12 +31,6 @@ done
 END
 chmod +x solver
 
-await() {
-  for _ in $(seq 100); do test -e "$1" && return; sleep 0.1; done
-  echo "$PWD/$1 never appeared"
-  exit 1
-}
-
 # A shell's background jobs would otherwise ignore Ctrl-C.
 start_sweep() {
   env --default-signal=INT "$PROGRAM" run wing --solver ../solver --speeds 1 --angles 0 \
@@ -47,10 +42,10 @@ start_sweep() {
 end_sweep() {
   expected=$1
   shift
-  await started
+  await 'test -e started'
   for signal in "$@"; do
     kill "-$signal" "$sweep"
-    await canceling
+    await 'test -e canceling'
     sleep 0.3
   done
 

@@ -2,6 +2,7 @@
 # Checks with real processes that a license is held until a run has really exited. The file `seat` is
 # the one license, and a solver that finds it locked leaves the file `overdrawn`.
 set -eu
+. "$(dirname "$0")/helpers.sh"
 
 cat > solver <<'END'
 #!/bin/sh
@@ -55,7 +56,7 @@ flock -n seat true
 
 "$PROGRAM" run crashed --solver ./solver --speeds 1 --angles 5 > out 2> err &
 first=$!
-for _ in $(seq 300); do test -e crashed/runs/*/0/started || sleep 0.1; done
+await 'test -e crashed/runs/*/0/started'
 if flock -n crashed/logs/0.lock true; then echo "a running solver should hold its lock"; exit 1; fi
 kill -9 "$first"
 wait "$first" || true
@@ -63,7 +64,7 @@ touch killed
 
 # This stands in for a process of the killed sweep that takes two more seconds to die.
 flock crashed/logs/0.lock flock seat sh -c 'touch lingering; sleep 2' &
-for _ in $(seq 300); do test -e lingering || sleep 0.1; done
+await 'test -e lingering'
 sweep 0 crashed --angles 5
 wait
 grep -q '^0,.*,was interrupted,' crashed/runs.csv

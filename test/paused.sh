@@ -1,6 +1,7 @@
 #!/bin/sh
 # Checks with real processes that a paused solver gets to clean up when it's stopped.
 set -eu
+. "$(dirname "$0")/helpers.sh"
 
 # The file `job` is a job on a cluster. If it's left there, the lifts are 9.
 cat > 0.4 <<'END'
@@ -77,15 +78,6 @@ exec env --default-signal=INT "$PROGRAM" run wing --solver ../wrapper --speeds 1
 END
 chmod +x wrapper
 
-await_pause() {
-  for _ in $(seq 100); do
-    test -s worker_pid && grep -q '^State:.T' "/proc/$(cat worker_pid)/status" && return
-    sleep 0.1
-  done
-
-  return 1
-}
-
 # Leaves a file in `passed` if the job has been canceled by the time the sweep ends.
 try() (
   export PLACE="$1" PAUSE="$2"
@@ -93,7 +85,7 @@ try() (
   if [ "$3" = time_limit ]; then limit=4s; else limit=1m; fi
   script -qc "sh ../sweep $limit" /dev/null < /dev/null > out &
   if [ "$3" != exit ]; then
-    await_pause
+    await 'test -s worker_pid && grep -q "^State:.T" "/proc/$(cat worker_pid)/status"'
 
     # Whoever paused a run that hasn't been stopped may want it to stay so.
     sleep 0.5
