@@ -1,5 +1,7 @@
 // These tests run the real main on a simulated machine, with the solver in fake_solver.tests.
 import exec
+import io
+import system
 import server/scenarios { CommandResult, remove_file, run_command, start_command, wait, write_file }
 import ./fake_solver { LicenseServer, Seats }
 import ./helpers { answer_lines, output_of }
@@ -52,6 +54,60 @@ test "a difficult gap is crossed by a halfway case, which is in the chain but no
       """
     expect saved("lift.csv") == "angle\\speed,2,3\n-2,1,1\n"
     expect saved("runs.csv").ends_with(",0 > 2 > 3\n")
+  })
+}
+
+// Its lift is the angle, and it diverges if its seed is over 2 degrees away.
+fn short_step_solver() -> u8 {
+  arguments = Env.args()
+  angle = arguments[1].to_int() else panic("the angles are whole")
+  {
+    io.save("{arguments[2]}/angle", "{angle}", durable: false)
+    from = if arguments.size > 3 { io.read_text("{arguments[3]}/angle").to_int() } else { none }
+    if from is some(seed_angle) and (angle - seed_angle).abs() > 2 {
+      io.write_stdout("residual nan\n")
+    } else {
+      io.write_stdout("residual 1e-7\nlift {angle}\ndrag 0.1\n")
+    }
+  } catch _ {
+    return 1
+  }
+
+  0
+}
+
+test "a step down is halved too, and a sweep that's refused leaves its results as they were" {
+  with_machine(solver: short_step_solver, () => {
+    result = solve("--speeds 0.4 --angles 0,4 --from 0.4,4 --check off")
+    expect result.exit_code == 0 and result.stderr.contains("diverged")
+    expect result.stdout == """
+      Lift
+      angle\\speed  0.4
+      0            0
+      4            4
+
+      Drag
+      angle\\speed  0.4
+      0            0.1
+      4            0.1
+
+      Solved 2 of 2 cases in 4 runs, with 0 disagreements.
+
+      """
+
+    refused = solve("--speeds 0.4 --angles 0,4,6 --residual 1e-9")
+    expect refused.exit_code == 1 and refused.stdout == "" and refused.stderr.contains("--residual")
+    expect run_command("report wing") == CommandResult { stdout: result.stdout }
+    expect run_command("ancestry wing 0.40,0").stdout == """
+      Run 1, down from angle 4, diverged.
+
+      Run 3, down from angle 2, settled.
+      run  speed  angle  lift  drag  approach
+      0    0.4    4      4     0.1   from a cold start
+      2    0.4    2      2     0.1   down from angle 4
+      3    0.4    0      0     0.1   down from angle 2
+
+      """
   })
 }
 
@@ -266,6 +322,21 @@ test "a case's ancestry shows its failures, and each step to its answer" {
   })
 }
 
+test "report and ancestry name a journal that's missing, and refuse one that has no sweep" {
+  arguments = each("report wing", "ancestry wing 1,0")
+  with_machine(() => {
+    write_file("wing/notes", "mine\n")
+    expect run_command(arguments) == CommandResult {
+      exit_code: 1,
+      stderr: "neighbor: \"wing/journal.jsonl\": no such file or folder\n",
+    }
+
+    write_file("wing/journal.jsonl", "")
+    expect run_command(arguments)
+      == CommandResult { exit_code: 1, stderr: "neighbor: no sweep has begun in this folder\n" }
+  })
+}
+
 // Sweeps one case with a solver that prints `output` and exits with 0.
 fn solve_printing(output: Str, options: Str = "") -> CommandResult {
   Exec.register_once("cfd", exec.Script { steps: [:stdout(output)] })
@@ -302,6 +373,13 @@ fn failed_with(outcome: Str) -> CommandResult {
 
     """
   CommandResult { exit_code: 3, stdout, stderr: "run 0 at 0.4,0 from a cold start {outcome}\n" }
+}
+
+test "a range whose step is too long is its first case alone, which a crash leaves unsolved" {
+  with_machine(() => {
+    Exec.register("cfd", exec.Script { steps: [:stdout(output_of("1e-7"))], code: 4 })
+    expect solve("--speeds 0.4 --angles 0:2:10") == failed_with("exited with code 4")
+  })
 }
 
 test "a residual line with more words or fewer fails its run" {

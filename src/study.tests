@@ -5,7 +5,7 @@ import tasks
 import server/scenarios {
   HostProcess, main_host, read_file, remove_file, run_command, start_command, wait, write_file,
 }
-import ./machine { saved_column, with_machine }
+import ./machine { saved, saved_column, with_machine }
 
 with scenarios
 
@@ -182,5 +182,57 @@ test "a folder carries on from an older version's runs and its own, even if it's
     if is_moved { move_wing("other") } else { copy_folder("wing", "other") }
     expect run_command(sweep_of("other", 3)).stderr == "run 3 at 1,3 from run 2 settled\n"
     expect_true_seeds("other")
+  })
+}
+
+// Its lift is one more than its seed's solution.
+fn counting_solver() -> u8 {
+  {
+    seed = io.read_text("{Env.args()[3]}/solution").to_int() else panic("a solution is a number")
+    io.write_stdout("residual 1e-7\nlift {seed + 1}\ndrag 0.1\n")
+  } catch _ {
+    return 1
+  }
+
+  0
+}
+
+test "seeds are found in both layouts of runs/, and a new sweep's folder is recorded as before" {
+  with_machine(solver: counting_solver, () => {
+    write_file("wing/runs/0/solution", "10")
+    write_file("wing/runs/sweep-00000000000000ab/1/solution", "20")
+    write_file(
+      "wing/journal.jsonl",
+      [
+        `{"event":"sweep","solver":"cfd","residual":0.000001,"grid":{"speeds":"0.4","angles":"0"},"tolerance":{"lift":0.01,"drag":0.001}}`,
+        `{"event":"started","run":0,"attempt":{"point":"0.4,0"}}`,
+        `{"event":"ended","run":0,"outcome":{"settled":{"lift":10,"drag":0.1}}}`,
+        `{"event":"sweep","solver":"cfd","residual":0.000001,"grid":{"speeds":"0.4","angles":"0,2"},"tolerance":{"lift":0.01,"drag":0.001},"batch":"sweep-00000000000000ab"}`,
+        `{"event":"started","run":1,"attempt":{"point":"0.4,2","seed":0}}`,
+        `{"event":"ended","run":1,"outcome":{"settled":{"lift":20,"drag":0.1}}}`,
+        "",
+      ].join("\n"),
+    )
+
+    result = run_command("run wing --solver cfd --speeds 0.4 --angles -2:4:2 --check off")
+    expect result.exit_code == 0 and result.stdout == """
+      Lift
+      angle\\speed  0.4
+      -2           11
+      0            10
+      2            20
+      4            21
+
+      Drag
+      angle\\speed  0.4
+      -2           0.1
+      0            0.1
+      2            0.1
+      4            0.1
+
+      Solved 4 of 4 cases in 4 runs, with 0 disagreements.
+
+      """
+    expect saved("journal.jsonl").lines()[6].contains(`,"batch":"sweep-`)
   })
 }

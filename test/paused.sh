@@ -19,7 +19,7 @@ END
 "$PROGRAM" run wing --solver sh --speeds 0.4 --angles 0,2 --check off --time-limit 1s --grace 2s \
   > out 2> err
 grep -q 'ran out of time' err
-diff - out <<'END'
+cat > expected <<'END'
 Lift
 angle\speed  0.4
 0            1
@@ -32,6 +32,22 @@ angle\speed  0.4
 
 Solved 2 of 2 cases in 3 runs, with 0 disagreements.
 END
+diff expected out
+
+# So does a paused process that a solver has left behind.
+cat > 0.4 <<'END'
+if [ "$1" = 0 ] && [ -z "$3" ]; then
+  sh -c 'trap "rm job; exit" TERM; touch job; kill -STOP $$; while :; do sleep 0.1; done' &
+  until [ -e job ]; do sleep 0.1; done
+fi
+echo residual 1e-7
+if [ -e job ]; then echo lift 9; else echo lift 1; fi
+echo drag 0.1
+END
+
+"$PROGRAM" run left --solver sh --speeds 0.4 --angles 0,2 --check off --grace 2s > out 2> err
+grep -q 'left processes running' err
+diff expected out
 
 # The rest try each place that a process can be in, with each way to pause it and to stop its run.
 # Its handler needs over half of --grace, and is paused again in the middle.
