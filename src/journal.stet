@@ -9,16 +9,19 @@ import ./answers { Tolerance }
 import ./grid { Grid }
 import ./ledger { Attempt, Ledger, Reason, Run, RunId }
 import ./outcomes { Outcome }
-import ./study { Batch }
+import ./study { SweepFolder }
 
-// What a sweep was asked for, and the name of its batch of runs.
+// What a sweep was asked for, and the name of its folder in runs/.
 pub data Setup {
   solver: Text,
   residual: F64,
   grid: Grid,
   tolerance: Tolerance,
-  batch: Text? = none,
+  folder_name: Text? = none,
 }
+
+// Journals have always spelled it this way.
+Setup is Json { folder_name as "batch" }
 
 data Started { run: RunId, attempt: Attempt }
 data Ended { run: RunId, outcome: Outcome }
@@ -32,14 +35,18 @@ Event is Json {
 }
 
 // What a journal says. `setup` is the latest sweep's.
-pub data Contents { ledger: Ledger = Ledger(), setup: Setup? = none, batches: List<Batch> = [] }
+pub data Contents {
+  ledger: Ledger = Ledger(),
+  setup: Setup? = none,
+  sweep_folders: List<SweepFolder> = [],
+}
 
 // Returns false if the event can't follow those before it.
 fn Contents.apply(edit self, event: Event) -> Bool {
   match event {
     :sweep(setup) => {
       @setup = setup
-      @batches.push(Batch { first_run: @ledger.runs.size, name: setup.batch })
+      @sweep_folders.push(SweepFolder { first_run: @ledger.runs.size, name: setup.folder_name })
     }
     :started(Started { run, attempt }) => {
       if run != @ledger.runs.size or not @ledger.may_start(attempt) { return false }

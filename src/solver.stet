@@ -13,13 +13,13 @@ import ./ledger { Attempt, RunId }
 import ./monitor { Criteria, Ending, Monitor }
 import ./outcomes { Outcome }
 import ./processes { Pid }
-import ./study { Batch, Study, check_unused }
+import ./study { SweepFolder, Study, check_unused }
 
 // How often a quiet solver is checked on, and paused processes are looked for.
 const poll_interval = 100ms
 
-// A batch system signals a whole job at once, but the sweep may hear of a solver's exit before its
-// own signal. This is how long it gives that signal to arrive.
+// A cluster's scheduler signals a whole job at once, but the sweep may hear of a solver's exit
+// before its own signal. This is how long it gives that signal to arrive.
 const signal_delay = 10ms
 
 // How long a process that's woken may take to pause itself again, if it does so at once.
@@ -36,7 +36,13 @@ pub data Solver {
 }
 
 // Fails only for a reason that's no fault of the case, such as a missing solver or a full disk.
-pub fn Solver.run(self, study: Study, batches: [Batch], id: RunId, attempt: Attempt) -> Outcome {
+pub fn Solver.run(
+  self,
+  study: Study,
+  sweep_folders: [SweepFolder],
+  id: RunId,
+  attempt: Attempt,
+) -> Outcome {
   // Whether this returns, fails or is canceled, a solver that it started has been seen to exit.
   claim after exec.start(_, _) returned :started(_) {
     exec.wait_for_end returned :exited(_) | :killed(_)
@@ -91,14 +97,16 @@ pub fn Solver.run(self, study: Study, batches: [Batch], id: RunId, attempt: Atte
   // solver may have made that afresh.
   claim if succeeds and result is :settled(_) {
     after exec.wait_for_end returned _ {
-      io.sync_tree(study.run_folder(batches, id)) returned _
-        and io.sync_parent(study.run_folder(batches, id)) returned _
+      io.sync_tree(study.run_folder(sweep_folders, id)) returned _
+        and io.sync_parent(study.run_folder(sweep_folders, id)) returned _
     }
   }
 
   // Its folder is new. A solver might restart from what it found there, and its chain would then be
   // wrong.
-  claim before exec.start(_, _) { io.exists(study.run_folder(batches, id)) returned false }
+  claim before exec.start(_, _) {
+    io.exists(study.run_folder(sweep_folders, id)) returned false
+  }
 
   // The solver is given this case, this run's folder and the folder of this attempt's seed.
   claim before exec.start(command, _) {
@@ -110,15 +118,15 @@ pub fn Solver.run(self, study: Study, batches: [Batch], id: RunId, attempt: Atte
     words.size == (if attempt.seed is none { 3 } else { 4 })
       and words[0] == show(attempt.point.speed)
       and words[1] == show(attempt.point.angle)
-      and is_real_path(words[2], study.run_folder(batches, id))
+      and is_real_path(words[2], study.run_folder(sweep_folders, id))
       and (if attempt.seed is some(seed) {
-        is_real_path(words[3], study.run_folder(batches, seed))
+        is_real_path(words[3], study.run_folder(sweep_folders, seed))
       })
   }
 
   // A cancel only cuts short the waits in `watch` and `finish`, so no other step is left half done.
-  log = tasks.uncanceled(forever, () => prepare(study, batches, id))
-  child = tasks.uncanceled(forever, () => @start(study, batches, id, attempt))
+  log = tasks.uncanceled(forever, () => prepare(study, sweep_folders, id))
+  child = tasks.uncanceled(forever, () => @start(study, sweep_folders, id, attempt))
   pipe = Exec.stream(child, :output) else panic("a solver prints to a pipe")
   var output = Output { pipe, log, monitor: Monitor(@criteria) }
   stopped = @watch(child, edit output) catch e {
@@ -133,8 +141,8 @@ pub fn Solver.run(self, study: Study, batches: [Batch], id: RunId, attempt: Atte
     wait_for_license(study, id)
     outcome = output.monitor.outcome(stopped else ending)
     if outcome is :settled(_) {
-      io.sync_tree(study.run_folder(batches, id))
-      io.sync_parent(study.run_folder(batches, id))
+      io.sync_tree(study.run_folder(sweep_folders, id))
+      io.sync_parent(study.run_folder(sweep_folders, id))
     }
 
     outcome
@@ -146,10 +154,10 @@ spec fn is_real_path(word: Text, path: Path) -> Bool {
 }
 
 // Makes the run's folder, and returns its empty log.
-fn prepare(study: Study, batches: [Batch], id: RunId) -> io.File {
-  check_unused(study.run_folder(batches, id))
+fn prepare(study: Study, sweep_folders: [SweepFolder], id: RunId) -> io.File {
+  check_unused(study.run_folder(sweep_folders, id))
   check_unused(study.output_log(id))
-  io.make_folders(study.run_folder(batches, id))
+  io.make_folders(study.run_folder(sweep_folders, id))
   io.make_folders(study.logs(), durable: false)
   io.open_to_write(study.output_log(id), durable: false)
 }
@@ -158,13 +166,21 @@ fn Solver.command(self, words: [Text]) -> exec.Command {
   exec.any_program(@program.setting(), words)
 }
 
-fn Solver.start(self, study: Study, batches: [Batch], id: RunId, attempt: Attempt) -> exec.Child {
+fn Solver.start(
+  self,
+  study: Study,
+  sweep_folders: [SweepFolder],
+  id: RunId,
+  attempt: Attempt,
+) -> exec.Child {
   var words: List<Text> = [
     show(attempt.point.speed),
     show(attempt.point.angle),
-    io.real_path(study.run_folder(batches, id)),
+    io.real_path(study.run_folder(sweep_folders, id)),
   ]
-  if attempt.seed is some(seed) { words.push(io.real_path(study.run_folder(batches, seed))) }
+  if attempt.seed is some(seed) {
+    words.push(io.real_path(study.run_folder(sweep_folders, seed)))
+  }
 
   // The solver's processes inherit this lock, so it lasts as long as they do, even if this program
   // is killed.

@@ -16,7 +16,12 @@ fn run_one() -> u8 {
   attempt = Attempt { point: grid.Point { speed: 0.5, angle: -2 }, seed: none }
   started = Clock.monotonic()
   outcome = tasks.cancel_when(
-    () => solver.run(Study { top: "wing" }, [Batch { first_run: 0, name: "sweep" }], 0, attempt),
+    () => solver.run(
+      Study { top: "wing" },
+      [SweepFolder { first_run: 0, name: "sweep" }],
+      0,
+      attempt,
+    ),
     () => { _ = tasks.sleep(options.cancel_after) },
   ) catch e {
     Console.print("{e}")

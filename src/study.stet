@@ -8,25 +8,25 @@ import ./report { Sheet }
 
 pub data Study { top: Path }
 
-// The runs of one sweep, which keep their solutions in runs/NAME/. Those of an older version's
-// sweep have no name, and are in runs/ itself.
-pub data Batch { first_run: RunId, name: Text? }
+// One sweep's runs keep their solutions in runs/NAME/. An older version's sweep has no name, and
+// its runs are in runs/ itself.
+pub data SweepFolder { first_run: RunId, name: Text? }
 
 // A solver can outlive its folder, and then writes to whatever has taken its path. So no two sweeps
 // share a name, even in copies of one folder.
-pub fn new_batch_name() -> Text { "sweep-{random_id(Int.max_value()).hex(16)}" }
+pub fn new_sweep_name() -> Text { "sweep-{random_id(Int.max_value()).hex(16)}" }
 
 pub fn Study.journal(self) -> Path { "{@top}/journal.jsonl" }
 pub fn Study.sheet(self, name: Str) -> Path { "{@top}/{name}.csv" }
 pub fn Study.logs(self) -> Path { "{@top}/logs" }
 fn Study.runs(self) -> Path { "{@top}/runs" }
 
-pub fn Study.batch_folder(self, name: Str) -> Path { "{@runs()}/{name}" }
+pub fn Study.sweep_folder(self, name: Str) -> Path { "{@runs()}/{name}" }
 
 // This one belongs to the solver, which leaves its solution there.
-pub fn Study.run_folder(self, batches: [Batch], id: RunId) -> Path {
-  name = batches.last_where(batch => batch.first_run <= id)?.name else return "{@runs()}/{id}"
-  "{@batch_folder(name)}/{id}"
+pub fn Study.run_folder(self, sweep_folders: [SweepFolder], id: RunId) -> Path {
+  name = sweep_folders.last_where(each => each.first_run <= id)?.name else return "{@runs()}/{id}"
+  "{@sweep_folder(name)}/{id}"
 }
 
 pub fn Study.output_log(self, id: RunId) -> Path { "{@top}/logs/{id}.out" }

@@ -12,7 +12,7 @@ import ./ledger { Attempt, Ledger, RunId }
 import ./outcomes { Outcome }
 import ./planner { Plan, Planner }
 import ./solver { Solver }
-import ./study { Batch, Study, check_unused, new_batch_name }
+import ./study { SweepFolder, Study, check_unused, new_sweep_name }
 
 pub type Licenses = Int where 1 <= it <= 1000
 
@@ -45,16 +45,16 @@ pub fn Sweep.open_journal(self) -> Journal {
   // If the journal has lost some runs, this usually says so before anything is added to it.
   check_unused(@study.output_log(opened.contents.ledger.runs.size))
 
-  batch = new_batch_name()
+  folder_name = new_sweep_name()
   opened.begin_sweep(Setup {
     solver: @solver.program.text(),
     residual: @solver.criteria.target,
     grid: @plan.grid,
     tolerance: @plan.tolerance,
-    batch,
+    folder_name,
   })
 
-  io.make_folders(@study.batch_folder(batch))
+  io.make_folders(@study.sweep_folder(folder_name))
 
   for id in 0..opened.contents.ledger.runs.size {
     invariant every earlier in 0..id { not opened.contents.ledger.is_running(earlier) }
@@ -77,7 +77,7 @@ pub fn Sweep.run(self, edit journal: Journal) -> Text? {
   claim before Sweep.use_licenses(sweep, _, _, _) { sweep.licenses == @licenses }
   claim never uses programs except [Sweep.use_licenses]
 
-  batches = copy journal.contents.batches
+  sweep_folders = copy journal.contents.sweep_folders
   Queue<Job>.new(@licenses).with_handle(jobs => Queue<Reply>.new(@licenses).with_handle(replies => {
     (fault, _) = tasks.all(
       () => {
@@ -86,7 +86,7 @@ pub fn Sweep.run(self, edit journal: Journal) -> Text? {
         first_fault
       },
       () => {
-        @use_licenses(batches, jobs, replies)
+        @use_licenses(sweep_folders, jobs, replies)
         queue.close(replies)
       },
     )
@@ -96,7 +96,7 @@ pub fn Sweep.run(self, edit journal: Journal) -> Text? {
 
 fn Sweep.use_licenses(
   self,
-  batches: [Batch],
+  sweep_folders: [SweepFolder],
   jobs: concurrent fn(take Request<Job>) -> Response<Job>,
   replies: concurrent fn(take Request<Reply>) -> Response<Reply>,
 ) {
@@ -104,12 +104,12 @@ fn Sweep.use_licenses(
   claim Sweep.use_license.calls.size <= @licenses
   claim never uses programs except [Sweep.use_license]
 
-  tasks.each_index(@licenses, _ => @use_license(batches, jobs, replies))
+  tasks.each_index(@licenses, _ => @use_license(sweep_folders, jobs, replies))
 }
 
 fn Sweep.use_license(
   self,
-  batches: [Batch],
+  sweep_folders: [SweepFolder],
   jobs: fn(take Request<Job>) -> Response<Job>,
   replies: fn(take Request<Reply>) -> Response<Reply>,
 ) {
@@ -121,7 +121,7 @@ fn Sweep.use_license(
   }
 
   while queue.pop(jobs) is :ok(job) and not tasks.is_canceled() {
-    reply = Reply.ended(job.id, @solver.run(@study, batches, job.id, job.attempt)) catch e {
+    reply = Reply.ended(job.id, @solver.run(@study, sweep_folders, job.id, job.attempt)) catch e {
       Reply.fault("run {job.id}: {e}")
     }
 

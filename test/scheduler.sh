@@ -1,5 +1,5 @@
 #!/bin/sh
-# A batch system ends a job by signaling all its processes at once, and not only the sweep.
+# A cluster's scheduler ends a job by signaling all its processes at once, and not only the sweep.
 set -eu
 . "$(dirname "$0")/helpers.sh"
 
