@@ -9,11 +9,12 @@ import system
 import tasks
 import unix { ProcessControl }
 import ./grid { show }
-import ./ledger { Attempt, RunId }
+import ./job { Job }
+import ./ledger { RunId }
 import ./monitor { Criteria, Ending, Monitor }
 import ./outcomes { Outcome }
 import ./processes { Pid }
-import ./study { SweepFolder, Study, check_unused }
+import ./study { Study }
 
 // How often a quiet solver is checked on, and paused processes are looked for.
 const poll_interval = 100ms
@@ -36,13 +37,7 @@ pub data Solver {
 }
 
 // Fails only for a reason that's no fault of the case, such as a missing solver or a full disk.
-pub fn Solver.run(
-  self,
-  study: Study,
-  sweep_folders: [SweepFolder],
-  id: RunId,
-  attempt: Attempt,
-) -> Outcome {
+pub fn Solver.run(self, job: Job) -> Outcome {
   // Whether this returns, fails or is canceled, a solver that it started has been seen to exit.
   claim after exec.start(_, _) returned :started(_) {
     exec.wait_for_end returned :exited(_) | :killed(_)
@@ -52,7 +47,7 @@ pub fn Solver.run(
   claim exec.start.calls.size <= 1
   claim if succeeds {
     exec.start returned :started(_)
-      and after exec.start returned _ { wait_for_license(study, id) returned _ }
+      and after exec.start returned _ { wait_for_license(job.study, job.id) returned _ }
   }
 
   // A run has settled only if its solver exited with 0, wasn't stopped and left nothing running.
@@ -97,36 +92,31 @@ pub fn Solver.run(
   // solver may have made that afresh.
   claim if succeeds and result is :settled(_) {
     after exec.wait_for_end returned _ {
-      io.sync_tree(study.run_folder(sweep_folders, id)) returned _
-        and io.sync_parent(study.run_folder(sweep_folders, id)) returned _
+      io.sync_tree(job.folder) returned _ and io.sync_parent(job.folder) returned _
     }
   }
 
   // Its folder is new. A solver might restart from what it found there, and its chain would then be
   // wrong.
-  claim before exec.start(_, _) {
-    io.exists(study.run_folder(sweep_folders, id)) returned false
-  }
+  claim before exec.start(_, _) { io.exists(job.folder) returned false }
 
-  // The solver is given this case, this run's folder and the folder of this attempt's seed.
+  // The solver is given the job's case, its folder and its seed's folder.
   claim before exec.start(command, _) {
     last Solver.command(_, words) returned _
       and identical(command, exec.any_program(@program.setting(), words))
   }
 
   claim before Solver.command(_, words) {
-    words.size == (if attempt.seed is none { 3 } else { 4 })
-      and words[0] == show(attempt.point.speed)
-      and words[1] == show(attempt.point.angle)
-      and is_real_path(words[2], study.run_folder(sweep_folders, id))
-      and (if attempt.seed is some(seed) {
-        is_real_path(words[3], study.run_folder(sweep_folders, seed))
-      })
+    words.size == (if job.seed_folder is none { 3 } else { 4 })
+      and words[0] == show(job.point.speed)
+      and words[1] == show(job.point.angle)
+      and is_real_path(words[2], job.folder)
+      and (if job.seed_folder is some(seed_folder) { is_real_path(words[3], seed_folder) })
   }
 
   // A cancel only cuts short the waits in `watch` and `finish`, so no other step is left half done.
-  log = tasks.uncanceled(forever, () => prepare(study, sweep_folders, id))
-  child = tasks.uncanceled(forever, () => @start(study, sweep_folders, id, attempt))
+  log = tasks.uncanceled(forever, () => job.prepare())
+  child = tasks.uncanceled(forever, () => @start(job))
   pipe = Exec.stream(child, :output) else panic("a solver prints to a pipe")
   var output = Output { pipe, log, monitor: Monitor(@criteria) }
   stopped = @watch(child, edit output) catch e {
@@ -138,11 +128,11 @@ pub fn Solver.run(
   tasks.uncanceled(forever, () => {
     if stopped is none { output.read_to_end(ending) } else { output.log.add(output.rest()) }
     Net.close(pipe)
-    wait_for_license(study, id)
+    wait_for_license(job.study, job.id)
     outcome = output.monitor.outcome(stopped else ending)
     if outcome is :settled(_) {
-      io.sync_tree(study.run_folder(sweep_folders, id))
-      io.sync_parent(study.run_folder(sweep_folders, id))
+      io.sync_tree(job.folder)
+      io.sync_parent(job.folder)
     }
 
     outcome
@@ -153,38 +143,17 @@ spec fn is_real_path(word: Text, path: Path) -> Bool {
   any io.real_path(asked) returned found { asked == path and found == word }
 }
 
-// Makes the run's folder, and returns its empty log.
-fn prepare(study: Study, sweep_folders: [SweepFolder], id: RunId) -> io.File {
-  check_unused(study.run_folder(sweep_folders, id))
-  check_unused(study.output_log(id))
-  io.make_folders(study.run_folder(sweep_folders, id))
-  io.make_folders(study.logs(), durable: false)
-  io.open_to_write(study.output_log(id), durable: false)
-}
-
 fn Solver.command(self, words: [Text]) -> exec.Command {
   exec.any_program(@program.setting(), words)
 }
 
-fn Solver.start(
-  self,
-  study: Study,
-  sweep_folders: [SweepFolder],
-  id: RunId,
-  attempt: Attempt,
-) -> exec.Child {
-  var words: List<Text> = [
-    show(attempt.point.speed),
-    show(attempt.point.angle),
-    io.real_path(study.run_folder(sweep_folders, id)),
-  ]
-  if attempt.seed is some(seed) {
-    words.push(io.real_path(study.run_folder(sweep_folders, seed)))
-  }
+fn Solver.start(self, job: Job) -> exec.Child {
+  var words: List<Text> = [show(job.point.speed), show(job.point.angle), io.real_path(job.folder)]
+  if job.seed_folder is some(seed_folder) { words.push(io.real_path(seed_folder)) }
 
   // The solver's processes inherit this lock, so it lasts as long as they do, even if this program
   // is killed.
-  lock = io.open_to_write(study.license_lock(id), durable: false)
+  lock = io.open_to_write(job.study.license_lock(job.id), durable: false)
   lock.lock()
   inherited = match Exec.from_file(lock.handle, 0) {
     :ok(descriptor) => descriptor
@@ -194,7 +163,7 @@ fn Solver.start(
   options = exec.Start {
     // A file would lose lines if the disk filled up, or if the solver opened /dev/stdout.
     output: :pipe,
-    error: :file(study.error_log(id), :truncate),
+    error: :file(job.study.error_log(job.id), :truncate),
     extra_fds: [inherited.id()],
     // A solver is usually a script, and hasn't exited until all that it started has.
     group: :tree(@grace),

@@ -1,6 +1,8 @@
 import exec { Script, ScriptStep }
 import server/scenarios { power_loss, run_command, set_disk_fault, start_command, wait }
+import ./ledger { Attempt }
 import ./machine { saved, with_machine }
+import ./study { SweepFolder }
 
 with scenarios
 
@@ -14,14 +16,10 @@ fn run_one() -> u8 {
   options = cli.read<Options>("test") catch e { return cli.report(e) }
   solver = Solver { program: options.solver, criteria, time_limit: 1m, grace: 20s }
   attempt = Attempt { point: grid.Point { speed: 0.5, angle: -2 }, seed: none }
+  job = Job(Study { top: "wing" }, [SweepFolder { first_run: 0, name: "sweep" }], 0, attempt)
   started = Clock.monotonic()
   outcome = tasks.cancel_when(
-    () => solver.run(
-      Study { top: "wing" },
-      [SweepFolder { first_run: 0, name: "sweep" }],
-      0,
-      attempt,
-    ),
+    () => solver.run(job),
     () => { _ = tasks.sleep(options.cancel_after) },
   ) catch e {
     Console.print("{e}")

@@ -7,18 +7,17 @@ import queue { Queue, Request, Response }
 import system
 import tasks
 import ./gaps { Retries }
+import ./job { Job }
 import ./journal { Journal, Setup }
-import ./ledger { Attempt, Ledger, RunId }
+import ./ledger { Ledger, RunId }
 import ./outcomes { Outcome }
 import ./planner { Plan, Planner }
 import ./solver { Solver }
-import ./study { SweepFolder, Study, check_unused, new_sweep_name }
+import ./study { Study, check_unused, new_sweep_name }
 
 pub type Licenses = Int where 1 <= it <= 1000
 
 pub data Sweep { study: Study, plan: Plan, solver: Solver, licenses: Licenses, retries_all: Bool }
-
-data Job { id: RunId, attempt: Attempt }
 
 // A fault is trouble that has nothing to do with the case, such as a solver that can't be started.
 type Reply = ended(RunId, Outcome) | fault(Text)
@@ -74,10 +73,9 @@ pub fn Sweep.run(self, edit journal: Journal) -> Text? {
 
   // There's one set of licenses, and no solver runs outside it.
   claim Sweep.use_licenses.calls.size <= 1
-  claim before Sweep.use_licenses(sweep, _, _, _) { sweep.licenses == @licenses }
+  claim before Sweep.use_licenses(sweep, _, _) { sweep.licenses == @licenses }
   claim never uses programs except [Sweep.use_licenses]
 
-  sweep_folders = copy journal.contents.sweep_folders
   Queue<Job>.new(@licenses).with_handle(jobs => Queue<Reply>.new(@licenses).with_handle(replies => {
     (fault, _) = tasks.all(
       () => {
@@ -86,7 +84,7 @@ pub fn Sweep.run(self, edit journal: Journal) -> Text? {
         first_fault
       },
       () => {
-        @use_licenses(sweep_folders, jobs, replies)
+        @use_licenses(jobs, replies)
         queue.close(replies)
       },
     )
@@ -96,7 +94,6 @@ pub fn Sweep.run(self, edit journal: Journal) -> Text? {
 
 fn Sweep.use_licenses(
   self,
-  sweep_folders: [SweepFolder],
   jobs: concurrent fn(take Request<Job>) -> Response<Job>,
   replies: concurrent fn(take Request<Reply>) -> Response<Reply>,
 ) {
@@ -104,12 +101,11 @@ fn Sweep.use_licenses(
   claim Sweep.use_license.calls.size <= @licenses
   claim never uses programs except [Sweep.use_license]
 
-  tasks.each_index(@licenses, _ => @use_license(sweep_folders, jobs, replies))
+  tasks.each_index(@licenses, _ => @use_license(jobs, replies))
 }
 
 fn Sweep.use_license(
   self,
-  sweep_folders: [SweepFolder],
   jobs: fn(take Request<Job>) -> Response<Job>,
   replies: fn(take Request<Reply>) -> Response<Reply>,
 ) {
@@ -121,9 +117,7 @@ fn Sweep.use_license(
   }
 
   while queue.pop(jobs) is :ok(job) and not tasks.is_canceled() {
-    reply = Reply.ended(job.id, @solver.run(@study, sweep_folders, job.id, job.attempt)) catch e {
-      Reply.fault("run {job.id}: {e}")
-    }
+    reply = Reply.ended(job.id, @solver.run(job)) catch e { Reply.fault("run {job.id}: {e}") }
 
     if not queue.try_put(replies, reply) { panic("there's room for a reply from each license") }
   }
@@ -150,7 +144,8 @@ fn Sweep.coordinate(
       invariant if fault is none { in_use == journal.contents.ledger.running_count() }
 
       attempt = planner.next(journal.contents.ledger) else break
-      job = Job { id: journal.start(attempt), attempt }
+      id = journal.start(attempt)
+      job = Job(@study, journal.contents.sweep_folders, id, attempt)
       if not queue.try_put(jobs, job) { panic("there's room for a job for each license") }
       in_use += 1
     }
