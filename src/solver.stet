@@ -3,18 +3,15 @@ import cli
 import error
 import exec
 import io
-import net
-import streams
-import system
 import tasks
 import unix { ProcessControl }
 import ./grid { show }
 import ./job { Job }
-import ./ledger { RunId }
+import ./license
 import ./monitor { Criteria, Ending, Monitor }
 import ./outcomes { Outcome }
+import ./output { Output }
 import ./processes { Pid }
-import ./study { Study }
 
 // How often a quiet solver is checked on, and paused processes are looked for.
 const poll_interval = 100ms
@@ -25,8 +22,6 @@ const signal_delay = 10ms
 
 // How long a process that's woken may take to pause itself again, if it does so at once.
 const pause_delay = 2ms
-
-const max_chunk_bytes = 65_536
 
 pub data Solver {
   program: cli.Setting,
@@ -47,7 +42,7 @@ pub fn Solver.run(self, job: Job) -> Outcome {
   claim exec.start.calls.size <= 1
   claim if succeeds {
     exec.start returned :started(_)
-      and after exec.start returned _ { wait_for_license(job.study, job.id) returned _ }
+      and after exec.start returned _ { license.wait_until_free(job.study, job.id) returned _ }
   }
 
   // A run has settled only if its solver exited with 0, wasn't stopped and left nothing running.
@@ -118,7 +113,7 @@ pub fn Solver.run(self, job: Job) -> Outcome {
   log = tasks.uncanceled(forever, () => job.prepare())
   child = tasks.uncanceled(forever, () => @start(job))
   pipe = Exec.stream(child, :output) else panic("a solver prints to a pipe")
-  var output = Output { pipe, log, monitor: Monitor(@criteria) }
+  var output = Output(pipe, log, Monitor(@criteria))
   stopped = @watch(child, edit output) catch e {
     _ = @finish(child, output)
     fail e
@@ -126,9 +121,9 @@ pub fn Solver.run(self, job: Job) -> Outcome {
 
   ending = @finish(child, output)
   tasks.uncanceled(forever, () => {
-    if stopped is none { output.read_to_end(ending) } else { output.log.add(output.rest()) }
+    if stopped is none { output.read_to_end(ending) } else { output.log_only(output.rest()) }
     Net.close(pipe)
-    wait_for_license(job.study, job.id)
+    license.wait_until_free(job.study, job.id)
     outcome = output.monitor.outcome(stopped else ending)
     if outcome is :settled(_) {
       io.sync_tree(job.folder)
@@ -151,10 +146,7 @@ fn Solver.start(self, job: Job) -> exec.Child {
   var words: List<Text> = [show(job.point.speed), show(job.point.angle), io.real_path(job.folder)]
   if job.seed_folder is some(seed_folder) { words.push(io.real_path(seed_folder)) }
 
-  // The solver's processes inherit this lock, so it lasts as long as they do, even if this program
-  // is killed.
-  lock = io.open_to_write(job.study.license_lock(job.id), durable: false)
-  lock.lock()
+  lock = license.hold(job.study, job.id)
   inherited = match Exec.from_file(lock.handle, 0) {
     :ok(descriptor) => descriptor
     :failed(reason) => fail lock.error(reason)
@@ -184,7 +176,7 @@ fn Solver.watch(self, child: exec.Child, edit output: Output) -> Ending? {
   claim if succeeds { (result is none) == (last Exec.has_ended returned true) }
 
   // A run that has been found hopeless isn't left to go on.
-  claim before Output.wait_for_chunk(watched, _) { watched.monitor.hopeless is none }
+  claim before wait_for_output(_, watched) { watched.monitor.hopeless is none }
 
   started = Clock.monotonic()
   var looked = started + @grace
@@ -197,7 +189,7 @@ fn Solver.watch(self, child: exec.Child, edit output: Output) -> Ending? {
     // `grace`.
     if is_due(edit looked) and processes.has_exited(Exec.pid(child)) { wake(child) }
 
-    chunk = output.wait_for_chunk(child)
+    chunk = wait_for_output(child, output)
     tasks.uncanceled(forever, () => output.record(chunk))
   }
 
@@ -216,10 +208,19 @@ fn Solver.stop(self, child: exec.Child, output: Output) {
     if is_due(edit looked) { wake(child) }
 
     // The pipe has to be emptied even if the disk is full, or the solver might be unable to exit.
-    output.log.add(output.wait_for_chunk(child)) catch _ {}
+    output.log_only(wait_for_output(child, output)) catch _ {}
   }
 
   if not Exec.has_ended(child) { _ = Exec.signal(child, :kill, group: true) }
+}
+
+// The chunk is empty if the solver exits, or stays quiet for `poll_interval`.
+fn wait_for_output(child: exec.Child, output: Output) -> List<u8> {
+  _ = tasks.yield_now()
+  tasks.limit_waits(poll_interval, () => output.wait_for_chunk() else {
+    _ = Exec.wait_without_reaping(child)
+    []
+  })
 }
 
 // A paused process can't act on SIGTERM until it gets SIGCONT. Unlike SIGTERM, a SIGCONT for the
@@ -263,61 +264,4 @@ fn Solver.finish(self, child: exec.Child, output: Output) -> Ending {
   })
 
   if Timer.sleep(signal_delay) is :woke { ending } else { :interrupted }
-}
-
-// Waits until none of this run's processes is left, including any that couldn't be killed.
-pub fn wait_for_license(study: Study, id: RunId) {
-  claim if succeeds { io.lock(study.license_lock(id)) returned _ }
-
-  // A lock on a new file of the same name would wait for nobody.
-  claim before io.remove(_, _) { io.lock(study.license_lock(id)) returned _ }
-
-  _lock = io.lock(study.license_lock(id))
-  io.remove(study.license_lock(id), durable: false)
-}
-
-// A solver's standard output, which goes to its log and its monitor.
-type Output {
-  pipe: net.ConnId,
-  log: io.File,
-  monitor: Monitor,
-  lines: streams.LineReader = streams.LineReader.new(system.no_limit),
-}
-
-// The chunk is empty if the solver exits, or stays quiet for `poll_interval`.
-fn Output.wait_for_chunk(self, child: exec.Child) -> List<u8> {
-  _ = tasks.yield_now()
-  var chunk = List<u8>()
-  tasks.limit_waits(poll_interval, () => {
-    if Net.read(@pipe, edit chunk, max_chunk_bytes) is not :ok(_) {
-      _ = Exec.wait_without_reaping(child)
-    }
-  })
-
-  chunk
-}
-
-// What's left in the pipe. This doesn't wait, since a process that couldn't be killed may hold it
-// open.
-fn Output.rest(self) -> List<u8> {
-  var bytes = List<u8>()
-  while Net.read_some(@pipe, edit bytes, max_chunk_bytes) is :ok(count) and count > 0 {}
-  bytes
-}
-
-fn Output.record(edit self, take chunk: List<u8>) {
-  if chunk.is_empty() { return }
-  @log.add(chunk)
-  @read_lines(chunk, is_last: false)
-}
-
-fn Output.read_to_end(edit self, ending: Ending) {
-  @record(@rest())
-
-  // A solver that crashed may have printed only part of its last line.
-  if ending is :clean { @read_lines([], is_last: true) }
-}
-
-fn Output.read_lines(edit self, take chunk: List<u8>, is_last: Bool) {
-  while @lines.next_from_buffer(edit chunk, is_last) { @monitor.read(@lines.line()) }
 }

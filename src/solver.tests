@@ -2,7 +2,7 @@ import exec { Script, ScriptStep }
 import server/scenarios { power_loss, run_command, set_disk_fault, start_command, wait }
 import ./ledger { Attempt }
 import ./machine { saved, with_machine }
-import ./study { SweepFolder }
+import ./study { Study, SweepFolder }
 
 with scenarios
 

@@ -10,6 +10,7 @@ import ./gaps { Retries }
 import ./job { Job }
 import ./journal { Journal, Setup }
 import ./ledger { Ledger, RunId }
+import ./license
 import ./outcomes { Outcome }
 import ./planner { Plan, Planner }
 import ./solver { Solver }
@@ -27,7 +28,7 @@ pub fn Sweep.open_journal(self) -> Journal {
   // No run of an earlier sweep is left going, and each was waited for before it was written off.
   claim if succeeds { result.contents.ledger.running_count() == 0 }
   claim before Journal.end(_, id, outcome) {
-    outcome is :interrupted and solver.wait_for_license(@study, id) returned _
+    outcome is :interrupted and license.wait_until_free(@study, id) returned _
   }
 
   // The journal is read second, so that what a rival sweep has just made isn't taken for the
@@ -59,7 +60,7 @@ pub fn Sweep.open_journal(self) -> Journal {
     invariant every earlier in 0..id { not opened.contents.ledger.is_running(earlier) }
 
     if not opened.contents.ledger.is_running(id) { continue }
-    solver.wait_for_license(@study, id)
+    license.wait_until_free(@study, id)
     opened.end(id, :interrupted)
   }
 
