@@ -5,5 +5,7 @@ limits src/main.stet
   may edit $1
   may run $--solver *
   may read /proc/*/stat, /proc/*/task, /proc/*/task/*/children
-  only src/solver may use programs
+  only src/solver may use programs except ProcessControl.signal
+  only src/processes may use ProcessControl.signal
+  only src/solver may use src/processes.stet
   only src/solver may use exec.any_program

@@ -4,14 +4,13 @@ import error
 import exec
 import io
 import tasks
-import unix { ProcessControl }
 import ./grid { show }
 import ./job { Job }
 import ./license
 import ./monitor { Criteria, Ending, Monitor }
 import ./outcomes { Outcome }
 import ./output { Output }
-import ./processes { Pid }
+import ./processes
 
 // How often a quiet solver is checked on, and paused processes are looked for.
 const poll_interval = 100ms
@@ -19,9 +18,6 @@ const poll_interval = 100ms
 // A cluster's scheduler signals a whole job at once, but the sweep may hear of a solver's exit
 // before its own signal. This is how long it gives that signal to arrive.
 const signal_delay = 10ms
-
-// How long a process that's woken may take to pause itself again, if it does so at once.
-const pause_delay = 2ms
 
 pub data Solver {
   program: cli.Setting,
@@ -179,15 +175,19 @@ fn Solver.watch(self, child: exec.Child, edit output: Output) -> Ending? {
   claim before wait_for_output(_, watched) { watched.monitor.hopeless is none }
 
   started = Clock.monotonic()
-  var looked = started + @grace
+
+  // If a solver exits and leaves processes behind, `stop` isn't called. stet-exec sends them
+  // SIGTERM `grace` later, and any that are paused then have to be woken from here. Looking in
+  // /proc is costly, so that only begins once the run is old enough for this to have happened.
+  var next_look = started + @grace + poll_interval
   while not Exec.has_ended(child) {
     if output.monitor.hopeless is some(failure) { return :failed(failure) }
     if tasks.is_canceled() { return :interrupted }
     if Clock.monotonic() - started >= @time_limit { return :failed(:timed_out) }
 
-    // What a solver leaves behind gets SIGTERM with no call of `stop`, but never in the run's first
-    // `grace`.
-    if is_due(edit looked) and processes.has_exited(Exec.pid(child)) { wake(child) }
+    if is_due(edit next_look) and processes.has_exited(Exec.pid(child)) {
+      processes.wake(Exec.pid(child))
+    }
 
     chunk = wait_for_output(child, output)
     tasks.uncanceled(forever, () => output.record(chunk))
@@ -199,13 +199,13 @@ fn Solver.watch(self, child: exec.Child, edit output: Output) -> Ending? {
 fn Solver.stop(self, child: exec.Child, output: Output) {
   _ = Exec.signal(child, :term, group: true)
   _ = Exec.signal(child, :cont, group: true)
-  wake(child)
+  processes.wake(Exec.pid(child))
 
   signaled = Clock.monotonic()
-  var looked = signaled
+  var next_look = signaled + poll_interval
   while not Exec.has_ended(child) and Clock.monotonic() - signaled < @grace {
     // They may be paused again, as when ssh resets the terminal on its way out.
-    if is_due(edit looked) { wake(child) }
+    if is_due(edit next_look) { processes.wake(Exec.pid(child)) }
 
     // The pipe has to be emptied even if the disk is full, or the solver might be unable to exit.
     output.log_only(wait_for_output(child, output)) catch _ {}
@@ -223,28 +223,11 @@ fn wait_for_output(child: exec.Child, output: Output) -> List<u8> {
   })
 }
 
-// A paused process can't act on SIGTERM until it gets SIGCONT. Unlike SIGTERM, a SIGCONT for the
-// solver's group misses those that have left it.
-fn wake(child: exec.Child) {
-  var readers = List<Pid>()
-  for pid in processes.find_paused(Exec.pid(child)) {
-    _ = ProcessControl.signal(pid, :cont)
-    _ = Timer.sleep(pause_delay)
-    if processes.is_paused(pid) { readers.push(pid) }
-  }
-
-  // One that goes back to reading the terminal pauses its whole group, so wake the rest again.
-  if readers.is_empty() { return }
-  for pid in processes.find_paused(Exec.pid(child)) {
-    if not readers.has(pid) { _ = ProcessControl.signal(pid, :cont) }
-  }
-}
-
 // Returns true at most once in each `poll_interval`, however fast the solver prints.
-fn is_due(edit last: MonotonicTime) -> Bool {
+fn is_due(edit next_look: MonotonicTime) -> Bool {
   now = Clock.monotonic()
-  if now - last < poll_interval { return false }
-  last = now
+  if now < next_look { return false }
+  next_look = now + poll_interval
   true
 }
 
