@@ -9,6 +9,7 @@ import ./answers { Tolerance }
 import ./grid { Grid }
 import ./ledger { Attempt, Ledger, Reason, Run, RunId }
 import ./outcomes { Outcome }
+import ./report { Report }
 import ./study { SweepFolder }
 
 // What a sweep was asked for, and the name of its folder in runs/.
@@ -96,9 +97,23 @@ fn replay(lines: [u8]) -> Contents {
 // This takes no lock, so it can be called during a sweep.
 pub fn load(path: Path) -> Contents { replay(whole_lines(io.open(path).read_all())) }
 
-// Whether there's a journal with any event in it. This takes no lock either.
-pub fn has_begun(path: Path) -> Bool {
-  io.exists(path) and not whole_lines(io.open(path).read_all()).trim().is_empty()
+fn no_sweep() -> error.Error { error.other("no sweep has begun in this folder") }
+
+// Without this check, `load` fails by naming the missing file, and `Journal.open` makes one.
+pub fn check_exists(path: Path) {
+  if not io.exists(path) { fail no_sweep() }
+}
+
+// The results, on the latest sweep's grid and with its tolerances.
+pub fn Contents.report(self) -> Report {
+  setup = @setup else fail no_sweep()
+  Report { ledger: @ledger, grid: setup.grid, tolerance: setup.tolerance }
+}
+
+// Whether nothing has been recorded, so that the folder's files can't be this program's. A damaged
+// journal isn't blank. This takes no lock.
+pub fn is_blank(path: Path) -> Bool {
+  not io.exists(path) or whole_lines(io.open(path).read_all()).trim().is_empty()
 }
 
 // While a Journal is open, no other command can change its study.

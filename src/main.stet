@@ -6,9 +6,9 @@ import sockets
 import system
 import tasks
 import ./grid { Point }
-import ./journal { Contents, Journal }
+import ./journal
 import ./ledger { Ledger }
-import ./marks { MarkChange, RestoreOptions, RunNumber, WithdrawOptions }
+import ./marks { RestoreOptions, RunNumber, WithdrawOptions }
 import ./options { RunOptions }
 import ./polar { PolarOptions }
 import ./report { Report, Sheet }
@@ -77,100 +77,47 @@ fn publish(sweep: Sweep, ledger: Ledger) -> u8 {
   }
 
   report = Report { ledger, grid: sweep.plan.grid, tolerance: sweep.plan.tolerance }
-  save_sheets(sweep.study, report)
+  sweep.study.save_sheets(report)
   io.write_stdout(report.summary())
   if report.unsolved().is_empty() { 0 } else { exit_unsolved }
 }
 
-fn save_sheets(study: Study, report: Report) {
-  for sheet in Sheet.all { io.save(study.sheet(sheet.name), report.csv(sheet)) }
+fn print_summary(study: Study) {
+  io.write_stdout(journal.load(study.journal()).report().summary())
 }
 
-fn no_sweep() -> error.Error { error.other("no sweep has begun in this folder") }
-
-fn report_of(saved: Contents) -> Report {
-  setup = saved.setup else fail no_sweep()
-  Report { ledger: saved.ledger, grid: setup.grid, tolerance: setup.tolerance }
+fn print_ancestry(study: Study, point: Point) {
+  io.write_stdout(journal.load(study.journal()).report().ancestry(point))
 }
 
-fn print_saved<E>(study: Study, text_of: fn(Report) -> Text fails E) -> u8 {
-  saved = journal.load(study.journal())
-  io.write_stdout(text_of(report_of(saved)))
-  0
-}
-
-fn print_polar(study: Study, options: PolarOptions) -> u8 {
+fn print_polar(study: Study, options: PolarOptions) {
   claim never uses files except [files.read]
   claim if succeeds {
-    result == 0 and any journal.load(path) returned saved {
-      path == study.journal() and io.printed() == options.polar(report_of(saved)).csv()
+    any journal.load(path) returned contents {
+      path == study.journal() and io.printed() == options.polar(contents.report()).csv()
     }
   }
 
-  if not io.exists(study.journal()) { fail no_sweep() }
-  print_saved(study, saved => options.polar(saved).csv())
+  journal.check_exists(study.journal())
+  io.write_stdout(options.polar(journal.load(study.journal()).report()).csv())
 }
 
-fn change_mark(study: Study, change: MarkChange) -> u8 {
-  claim if change.is_dry_run { carry_out never called }
-  claim never uses files except [files.read, carry_out]
-
-  // Opening a journal would make one.
-  if not io.exists(study.journal()) { fail no_sweep() }
-  if change.is_dry_run { preview(study, change) } else { carry_out(study, change) }
-  0
-}
-
-fn preview(study: Study, change: MarkChange) {
-  var saved = journal.load(study.journal())
-  stood = report_of(saved).ledger.standing_count()
-  id = change.target(saved.ledger)
-  saved.ledger.set_mark(id, change.reason)
-  io.write_stdout(change.describe(stood, report_of(saved)))
-}
-
-fn carry_out(study: Study, change: MarkChange) {
-  // Nothing is printed until the change is in the journal, and no file is saved for a refusal.
-  claim before io.write_stdout(_) {
-    any Journal.set_mark(_, run, reason) returned _ {
-      change.run.digits.to_int() == run and reason == change.reason
-    }
-  }
-
-  claim before io.save(_, _) { MarkChange.target returned _ }
-
-  var opened = Journal.open(study.journal())
-  stood = report_of(opened.contents).ledger.standing_count()
-  id = change.target(opened.contents.ledger)
-
-  tasks.uncanceled(forever, () => {
-    // The files can't all change at once. This way, none that a kill leaves contradicts the
-    // journal.
-    for sheet in Sheet.all { io.save(study.sheet(sheet.name), "") }
-    opened.set_mark(id, change.reason)
-
-    report = report_of(opened.contents)
-    save_sheets(study, report)
-    io.write_stdout(change.describe(stood, report))
-  })
-}
+fn study_in(folder: cli.File) -> Study { Study { top: folder.path() } }
 
 fn perform(action: Action) -> u8 {
+  // Only a sweep has more than one exit code for having done its work.
+  claim if succeeds and action is not :run(_, _) { result == 0 }
+
   match action {
-    :run(folder, options) => run_sweep(options.sweep(Study { top: folder.path() }))
-    :report(folder) => print_saved(Study { top: folder.path() }, saved => saved.summary())
-    :ancestry(folder, point) =>
-      print_saved(Study { top: folder.path() }, saved => saved.ancestry(point))
-    :polar(folder, options) => print_polar(Study { top: folder.path() }, options)
-    :withdraw(folder, run, options) => change_mark(
-      Study { top: folder.path() },
-      MarkChange { run, reason: options.reason, is_dry_run: options.dry_run },
-    )
-    :restore(folder, run, options) => change_mark(
-      Study { top: folder.path() },
-      MarkChange { run, reason: none, is_dry_run: options.dry_run },
-    )
+    :run(folder, options) => return run_sweep(options.sweep(study_in(folder)))
+    :report(folder) => print_summary(study_in(folder))
+    :ancestry(folder, point) => print_ancestry(study_in(folder), point)
+    :polar(folder, options) => print_polar(study_in(folder), options)
+    :withdraw(folder, run, options) => marks.withdraw(study_in(folder), run, options)
+    :restore(folder, run, options) => marks.restore(study_in(folder), run, options)
   }
+
+  0
 }
 
 pub fn main() -> u8 {

@@ -4,7 +4,7 @@ import error
 import io
 import system
 import ./ledger { RunId }
-import ./report { Sheet }
+import ./report { Report, Sheet }
 
 pub data Study { top: Path }
 
@@ -32,6 +32,14 @@ pub fn Study.run_folder(self, sweep_folders: [SweepFolder], id: RunId) -> Path {
 pub fn Study.output_log(self, id: RunId) -> Path { "{@top}/logs/{id}.out" }
 pub fn Study.error_log(self, id: RunId) -> Path { "{@top}/logs/{id}.err" }
 pub fn Study.license_lock(self, id: RunId) -> Path { "{@top}/logs/{id}.lock" }
+
+pub fn Study.save_sheets(self, report: Report) {
+  for sheet in Sheet.all { io.save(@sheet(sheet.name), report.csv(sheet)) }
+}
+
+pub fn Study.empty_sheets(self) {
+  for sheet in Sheet.all { io.save(@sheet(sheet.name), "") }
+}
 
 // Fails if a run that has yet to start already has this folder or log.
 pub fn check_unused(path: Path) {

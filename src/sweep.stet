@@ -33,7 +33,7 @@ pub fn Sweep.open_journal(self) -> Journal {
 
   // The journal is read second, so that what a rival sweep has just made isn't taken for the
   // user's.
-  if @study.find_occupant() is some(path) and not journal.has_begun(@study.journal()) {
+  if @study.find_occupant() is some(path) and journal.is_blank(@study.journal()) {
     fail error.other(
       "{path.display()} is in the way of a first sweep, so move it or use a new folder"
     )
