@@ -51,7 +51,7 @@ fn run_sweep(sweep: Sweep) -> u8 {
 
   claim if succeeds { last publish returned code and code == result }
 
-  var opened = sweep.open_journal()
+  var opened = sweep.begin()
   fault = sweep.run(edit opened)
   exit_code = tasks.uncanceled(forever, () => publish(sweep, opened.contents.ledger))
   if fault is some(message) { fail error.other("{system.unquoted_line(message)}") }

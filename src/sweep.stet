@@ -23,22 +23,16 @@ pub data Sweep { study: Study, plan: Plan, solver: Solver, licenses: Licenses, r
 // A fault is trouble that has nothing to do with the case, such as a solver that can't be started.
 type Reply = ended(RunId, Outcome) | fault(Text)
 
-// Opens the study's journal, and clears up after any sweep that was cut short.
-pub fn Sweep.open_journal(self) -> Journal {
+// Takes over the folder, records this sweep there and clears up after any that was cut short. No
+// other command can change the folder until the journal that's returned is dropped.
+pub fn Sweep.begin(self) -> Journal {
   // No run of an earlier sweep is left going, and each was waited for before it was written off.
   claim if succeeds { result.contents.ledger.running_count() == 0 }
   claim before Journal.end(_, id, outcome) {
     outcome is :interrupted and license.wait_until_free(@study, id) returned _
   }
 
-  // The journal is read second, so that what a rival sweep has just made isn't taken for the
-  // user's.
-  if @study.find_occupant() is some(path) and journal.is_blank(@study.journal()) {
-    fail error.other(
-      "{path.display()} is in the way of a first sweep, so move it or use a new folder"
-    )
-  }
-
+  @refuse_to_replace_files()
   io.make_folders(@study.logs())
   var opened = Journal.open(@study.journal())
 
@@ -46,25 +40,44 @@ pub fn Sweep.open_journal(self) -> Journal {
   check_unused(@study.output_log(opened.contents.ledger.runs.size))
 
   folder_name = new_sweep_name()
-  opened.begin_sweep(Setup {
+  opened.begin_sweep(@setup(folder_name))
+  io.make_folders(@study.sweep_folder(folder_name))
+  @write_off_unfinished_runs(edit opened)
+  opened
+}
+
+// Fails if this is the folder's first sweep, and something is already where it would write.
+fn Sweep.refuse_to_replace_files(self) {
+  // The journal is read second, so that what a rival sweep has just made isn't taken for the
+  // user's.
+  if @study.find_occupant() is some(path) and journal.is_blank(@study.journal()) {
+    fail error.other(
+      "{path.display()} is in the way of a first sweep, so move it or use a new folder"
+    )
+  }
+}
+
+fn Sweep.setup(self, folder_name: Str) -> Setup {
+  Setup {
     solver: @solver.program.text(),
     residual: @solver.criteria.target,
     grid: @plan.grid,
     tolerance: @plan.tolerance,
     folder_name,
-  })
-
-  io.make_folders(@study.sweep_folder(folder_name))
-
-  for id in 0..opened.contents.ledger.runs.size {
-    invariant every earlier in 0..id { not opened.contents.ledger.is_running(earlier) }
-
-    if not opened.contents.ledger.is_running(id) { continue }
-    license.wait_until_free(@study, id)
-    opened.end(id, :interrupted)
   }
+}
 
-  opened
+// Waits for the solvers that a killed sweep has left, and records their runs as interrupted.
+fn Sweep.write_off_unfinished_runs(self, edit journal: Journal) {
+  claim if succeeds { journal.contents.ledger.running_count() == 0 }
+
+  for id in 0..journal.contents.ledger.runs.size {
+    invariant every earlier in 0..id { not journal.contents.ledger.is_running(earlier) }
+
+    if not journal.contents.ledger.is_running(id) { continue }
+    license.wait_until_free(@study, id)
+    journal.end(id, :interrupted)
+  }
 }
 
 // Returns the fault that ended it early, if one did. If it's canceled, or can't write to the
