@@ -1,22 +1,9 @@
-// Reads a run's error history, to tell whether the run is hopeless, and whether it has settled.
+// Reads the lines that a solver prints, and says what came of its run. Its residuals are judged in
+// history.stet.
 import ./answers { Answer }
 import ./grid { Number }
+import ./history { Criteria, History }
 import ./outcomes { Failure, Outcome }
-
-pub data Criteria {
-  // A run has converged while its residual is at most this.
-  target: F64,
-  // A run has diverged once its residual is over this many times its lowest.
-  blow_up: F64,
-  // A run has stalled after this many residuals with no progress, unless it's recovering. It has
-  // also stalled after this many relapses in all.
-  patience: Int,
-  // This many residuals aren't judged, since the error often rises as a seed's flow readjusts.
-  warm_up: Size,
-}
-
-// A residual has only fallen if it's below this share of an earlier one.
-const progress_ratio = 0.99
 
 // How a solver ended: by itself with exit code 0, in some way that fails the run, or because the
 // sweep was interrupted.
@@ -24,16 +11,8 @@ pub type Ending = clean | failed(Failure) | interrupted
 
 pub type Monitor {
   pub readonly criteria: Criteria,
-  steps: Int = 0,
+  history: History = History(),
   latest: F64? = none,
-  lowest: F64 = F64.infinity(),
-  // The last residual that counted as progress.
-  milestone: F64 = F64.infinity(),
-  milestone_step: Int = 0,
-  highest_since_milestone: F64 = 0.0,
-  lowest_when_spared: F64 = F64.infinity(),
-  // How many unconverged residuals have come straight after a converged one, since the warm-up.
-  relapses: Int = 0,
   lift: Number? = none,
   drag: Number? = none,
   pub readonly hopeless: Failure? = none,
@@ -113,13 +92,11 @@ pub fn Monitor.read(edit self, line: [u8]) {
         return
       }
 
-      was_converged = @latest is some(previous) and previous <= @criteria.target
-      @steps += 1
       @latest = residual
+      @hopeless = @history.add(residual, @criteria)
 
       // Values from before the flow converged aren't the answer.
       if residual > @criteria.target { (@lift, @drag) = (none, none) }
-      if @steps > @criteria.warm_up { @hopeless = @judge(residual, was_converged) }
     }
     ["residual", ..] => @hopeless = :bad_residual
     ["lift", value] => @lift = read_coefficient(value)
@@ -141,31 +118,6 @@ fn read_coefficient(word: [u8]) -> Number? {
   text = try word.utf8()
   Number.read(text) else Number.from_float(try text.to_float(), :half_even)
 }
-
-fn Monitor.judge(edit self, residual: F64, was_converged: Bool) -> Failure? {
-  if residual > max(@lowest, @criteria.target) * @criteria.blow_up { return :diverged }
-  if was_converged and residual > @criteria.target {
-    @relapses += 1
-    if @relapses >= @criteria.patience { return :stalled }
-  }
-
-  @lowest = min(@lowest, residual)
-  @highest_since_milestone = max(@highest_since_milestone, residual)
-  has_progressed = residual <= @criteria.target or has_fallen(@milestone, residual)
-  if not has_progressed {
-    if @steps - @milestone_step < @criteria.patience { return none }
-
-    // A run that's recovering is spared, but only once for each new low, so that a cycle ends.
-    is_recovering = has_fallen(@highest_since_milestone, residual)
-    if not (is_recovering and has_fallen(@lowest_when_spared, @lowest)) { return :stalled }
-    @lowest_when_spared = @lowest
-  }
-
-  (@milestone, @milestone_step, @highest_since_milestone) = (residual, @steps, residual)
-  none
-}
-
-fn has_fallen(from: F64, to: F64) -> Bool { to < from * progress_ratio }
 
 // Judges a run that has ended, and whose output has all been read.
 pub fn Monitor.outcome(self, ending: Ending) -> Outcome {

@@ -2,7 +2,7 @@
 import cli
 import ./answers { Margin, Tolerance }
 import ./grid { Axis, Grid, Point }
-import ./monitor { Criteria }
+import ./history { Criteria }
 import ./planner { Check, Plan }
 import ./solver { Solver }
 import ./study { Study }

@@ -5,9 +5,10 @@ import exec
 import io
 import tasks
 import ./grid { show }
+import ./history { Criteria }
 import ./job { Job }
 import ./license
-import ./monitor { Criteria, Ending, Monitor }
+import ./monitor { Ending, Monitor }
 import ./outcomes { Outcome }
 import ./output { Output }
 import ./processes
