@@ -1,6 +1,6 @@
 // The simulated machine on which tests run the program, and ways to read what it saved there.
 import csv
-import server/scenarios { no_other_programs, read_file }
+import server/scenarios { CommandResult, no_other_programs, read_file, run_command }
 import ./main as command
 
 // Whenever the program starts its solver, that's a script that the scene has given to
@@ -14,6 +14,8 @@ pub fn with_machine(
 }
 
 pub fn no_solver() -> u8 { no_other_programs("cfd") }
+
+pub fn solve(options: Str) -> CommandResult { run_command("run wing --solver cfd {options}") }
 
 pub fn saved(name: Str, folder: Str = "wing") -> Text {
   read_file("{folder}/{name}") else panic("{folder}/{name} is missing")

@@ -5,7 +5,8 @@ import system
 import server/scenarios { CommandResult, remove_file, run_command, start_command, wait, write_file }
 import ./fake_solver { LicenseServer, Seats }
 import ./helpers { answer_lines, output_of }
-import ./machine { saved, saved_column, with_machine }
+import ./machine { saved, saved_column, solve, with_machine }
+import ./single_case { failed_with, settled_in, solve_printing }
 
 with scenarios, LicenseServer = Seats {}
 
@@ -13,8 +14,6 @@ fn with_licenses(total: Int, scene: fn()) {
   LicenseServer.set_total(total)
   with_machine(solver: () => fake_solver.run(), scene)
 }
-
-fn solve(options: Str) -> CommandResult { run_command("run wing --solver cfd {options}") }
 
 // The folder that a run's solver was given, from wing/ on.
 fn run_folder(id: Int) -> Text {
@@ -337,103 +336,10 @@ test "report and ancestry name a journal that's missing, and refuse one that has
   })
 }
 
-// Sweeps one case with a solver that prints `output` and exits with 0.
-fn solve_printing(output: Str, options: Str = "") -> CommandResult {
-  Exec.register_once("cfd", exec.Script { steps: [:stdout(output)] })
-  solve("--speeds 0.4 --angles 0 {options}")
-}
-
-fn settled_in(runs: Str) -> Text {
-  """
-    Lift
-    angle\\speed  0.4
-    0            0.5
-
-    Drag
-    angle\\speed  0.4
-    0            0.01
-
-    Solved 1 of 1 case in {runs}, with 0 disagreements.
-
-    """
-}
-
-fn failed_with(outcome: Str) -> CommandResult {
-  stdout = """
-    Lift
-    angle\\speed  0.4
-    0
-
-    Drag
-    angle\\speed  0.4
-    0
-
-    Unsolved (speed,angle): 0.4,0
-    Solved 0 of 1 case in 1 run, with 0 disagreements.
-
-    """
-  CommandResult { exit_code: 3, stdout, stderr: "run 0 at 0.4,0 from a cold start {outcome}\n" }
-}
-
 test "a range whose step is too long is its first case alone, which a crash leaves unsolved" {
   with_machine(() => {
     Exec.register("cfd", exec.Script { steps: [:stdout(output_of("1e-7"))], code: 4 })
     expect solve("--speeds 0.4 --angles 0:2:10") == failed_with("exited with code 4")
-  })
-}
-
-test "a residual line with more words or fewer fails its run" {
-  output = each(
-    "residual 1e-7\n{answer_lines}residual nan at step 4\n",
-    "residual\nresidual 1e-7\n{answer_lines}",
-  )
-  with_machine(() => {
-    expect solve_printing(output) == failed_with("printed a negative or unreadable residual")
-  })
-}
-
-test "a run that's falling steadily after its flow readjusts goes on to settle" {
-  var residuals = "", residual = 1e-4, step = 0
-  while residual > 1e-7 {
-    residuals.add("{residual} ")
-    residual *= if step < 30 { 1.2 } else { 0.985 }
-    step += 1
-  }
-
-  with_machine(() => {
-    result = solve_printing(output_of(residuals))
-    expect result.exit_code == 0 and result.stdout == settled_in("1 run")
-  })
-}
-
-fn solve_impatiently(residuals: Str, warm_up: Int = 0) -> CommandResult {
-  solve_printing(output_of(residuals), "--warm-up {warm_up} --patience 3")
-}
-
-test "a run is spared again once it has reached a new low" {
-  with_machine(() => {
-    result = solve_impatiently("1 8 6 4 0.5 9 7 5 1e-7")
-    expect result.exit_code == 0 and result.stdout == settled_in("1 run")
-  })
-}
-
-test "a run isn't spared twice with no new low, nor for a fall of under 1%" {
-  residuals = each("1 8 6 4 3 9 7 5 1e-7", "1 2 4 3.97 1e-7")
-  with_machine(() => {
-    expect solve_impatiently(residuals) == failed_with("stalled")
-  })
-}
-
-test "a run that keeps relapsing has stalled" {
-  with_machine(() => {
-    expect solve_impatiently("1e-3 9e-7 1e-3 9e-7 1e-3 1e-7 1e-3 9e-7") == failed_with("stalled")
-  })
-}
-
-test "a relapse in the warm-up doesn't count, and nor does staying unconverged after one" {
-  with_machine(() => {
-    result = solve_impatiently("9e-7 1e-3 9e-7 1e-3 9e-7 1e-3 1e-4 9e-7 9e-7 9e-7 9e-7", warm_up: 2)
-    expect result.exit_code == 0 and result.stdout == settled_in("1 run")
   })
 }
 

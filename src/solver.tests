@@ -1,12 +1,11 @@
 import exec { Script, ScriptStep }
 import server/scenarios { power_loss, run_command, set_disk_fault, start_command, wait }
+import ./helpers { impatient }
 import ./ledger { Attempt }
 import ./machine { saved, with_machine }
 import ./study { Study, SweepFolder }
 
 with scenarios
-
-const criteria = Criteria { target: 1e-6, blow_up: 1000.0, patience: 3, warm_up: 0 }
 
 data Options is cli.Cli { solver: cli.Setting, cancel_after: Duration = 24h }
 
@@ -14,7 +13,7 @@ data Options is cli.Cli { solver: cli.Setting, cancel_after: Duration = 24h }
 // to standard error.
 fn run_one() -> u8 {
   options = cli.read<Options>("test") catch e { return cli.report(e) }
-  solver = Solver { program: options.solver, criteria, time_limit: 1m, grace: 20s }
+  solver = Solver { program: options.solver, criteria: impatient, time_limit: 1m, grace: 20s }
   attempt = Attempt { point: grid.Point { speed: 0.5, angle: -2 }, seed: none }
   job = Job(Study { top: "wing" }, [SweepFolder { first_run: 0, name: "sweep" }], 0, attempt)
   started = Clock.monotonic()
@@ -148,7 +147,7 @@ test "the monitor gets every line, however the output is cut into pieces" (
 ) {
   // Most such runs settle, and the lines that follow these three change their answer.
   all = [Line.converged, :lift(1), :drag(1)] + lines
-  var monitor = Monitor(criteria)
+  var monitor = Monitor(impatient)
   for line in all { monitor.read(line.text()) }
 
   var rest = all.map(line => line.text()).join(if has_carriage_returns { "\r\n" } else { "\n" })
