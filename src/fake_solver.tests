@@ -5,6 +5,7 @@ import sockets
 import system
 import tasks
 import ./grid { Number, Point, distance }
+import ./machine { with_machine }
 
 pub shared port LicenseServer = Seats { set_total, check_out, check_in, in_use, peak, checkouts }
 
@@ -60,7 +61,7 @@ fn solve(point: Point, folder: Path, seed: Solution?) {
   io.write_stdout("residual 1e-7\nlift {if is_stalled { "0.5" } else { "1" }}\ndrag 0.02\n")
 }
 
-pub fn run() -> u8 {
+fn run() -> u8 {
   arguments = Env.args()
   point = Point.read("{arguments[0]},{arguments[1]}") else panic("it's given a case")
   (exit_code, _) = sockets.until_signal([:term], 1h, () => {
@@ -80,4 +81,10 @@ pub fn run() -> u8 {
   })
 
   exit_code
+}
+
+// Runs a scene with this solver, which fails the test if it finds all of these licenses taken.
+pub fn with_licenses(total: Int, scene: fn()) {
+  LicenseServer.set_total(total)
+  with_machine(solver: () => run(), scene)
 }

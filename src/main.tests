@@ -1,19 +1,15 @@
-// These tests run the real main on a simulated machine, with the solver in fake_solver.tests.
+// These tests run the real main on a simulated machine, most of them with the solver in
+// fake_solver.tests.
 import exec
 import io
 import system
-import server/scenarios { CommandResult, remove_file, run_command, start_command, wait, write_file }
-import ./fake_solver { LicenseServer, Seats }
+import server/scenarios { CommandResult, run_command, start_command, wait, write_file }
+import ./fake_solver { LicenseServer, Seats, with_licenses }
 import ./helpers { answer_lines, output_of }
 import ./machine { saved, saved_column, solve, with_machine }
 import ./single_case { failed_with, settled_in, solve_printing }
 
 with scenarios, LicenseServer = Seats {}
-
-fn with_licenses(total: Int, scene: fn()) {
-  LicenseServer.set_total(total)
-  with_machine(solver: () => fake_solver.run(), scene)
-}
 
 // The folder that a run's solver was given, from wing/ on.
 fn run_folder(id: Int) -> Text {
@@ -29,6 +25,8 @@ fn expect_exact_chains() {
     expect saved("{run_folder(id)}/solution").lines().last() == chains[id]
   }
 }
+
+// Filling the tables.
 
 test "a sweep fills the tables, and keeps both sides of a hysteresis loop" {
   licenses = each(1, 3)
@@ -110,6 +108,15 @@ test "a step down is halved too, and a sweep that's refused leaves its results a
   })
 }
 
+test "a range whose step is too long is its first case alone, which a crash leaves unsolved" {
+  with_machine(() => {
+    Exec.register("cfd", exec.Script { steps: [:stdout(output_of("1e-7"))], code: 4 })
+    expect solve("--speeds 0.4 --angles 0:2:10") == failed_with("exited with code 4")
+  })
+}
+
+// Stopping solvers.
+
 test "stopped runs that are slow to exit keep their licenses, in any order of events" {
   with_licenses(2, () => {
     result =
@@ -144,77 +151,14 @@ test "a second Ctrl-C doesn't wait for the solvers" {
   })
 }
 
+// Faults that have nothing to do with a case.
+
 test "a missing solver ends the sweep" {
   with_licenses(1, () => {
     Exec.only_scripts = true
     result = solve("--speeds 1,2 --angles 0")
     expect result.exit_code == 1
     expect result.stderr == "neighbor: run 0: can't run cfd: no such file or folder\n"
-  })
-}
-
-test "a wrong option is refused before anything runs" {
-  with_machine(() => {
-    for option in [
-      "--licenses 0",
-      "--licenses 1001",
-      "--from 1,5",
-      "--from 1",
-      "--lift-tolerance -1",
-      "--residual 0",
-      "--residual inf",
-      "--blow-up 1",
-      "--patience 0",
-      "--branches 0",
-      "--halvings -1",
-      "--time-limit 0s",
-      "--grace -1s",
-      "--speeds 2:1:1",
-    ] {
-      expect solve("--speeds 1 --angles 0 {option}").exit_code == 2
-    }
-  })
-}
-
-test "an interrupted sweep carries on, and a finished one runs nothing" {
-  with_licenses(2, () => {
-    options = "--speeds 1 --angles -2:2:2 --licenses 2 --check off"
-    process = start_command("run wing --solver cfd {options}")
-    wait(15s)
-    process.signal(:int)
-    expect process.wait_for_exit(1m) == 130
-
-    expect solve(options).stdout.contains("Solved 3 of 3 cases in 5 runs")
-    expect solve(options).stderr == "" and LicenseServer.checkouts() == 5
-    expect_exact_chains()
-  })
-}
-
-test "a case that failed is tried again with more halvings, or when asked" {
-  with_licenses(1, () => {
-    options = "--speeds 2,3 --angles 0"
-    expect solve("{options} --time-limit 1s").exit_code == 3
-    expect solve(options).exit_code == 3 and LicenseServer.checkouts() == 2
-    expect solve("{options} --retry --halvings 0").stdout.contains("Solved 1 of 2")
-    expect solve(options).exit_code == 0
-  })
-}
-
-test "two sweeps can't share a folder" {
-  with_licenses(1, () => {
-    codes = simulate(
-      only: [],
-      () => tasks.map_index(2, _ => solve("--speeds 1 --angles 0:8:1").exit_code),
-    )
-    expect codes.sorted() == [0, 1]
-  })
-}
-
-test "results aren't mixed with those of another solver or another target" {
-  with_licenses(1, () => {
-    _ = solve("--speeds 1 --angles 0")
-    result = solve("--speeds 1,2 --angles 0 {each("--solver other", "--residual 1e-9")}")
-    expect result.exit_code == 1 and result.stderr.contains("--solver cfd --residual 0.000001")
   })
 }
 
@@ -240,38 +184,19 @@ test "after a fault nothing more is started, and the run in progress is still re
   })
 }
 
-test "an old run's folder isn't used again after the journal is lost" {
-  with_licenses(1, () => {
-    _ = solve("--speeds 1 --angles 0")
-    remove_file("wing/journal.jsonl")
-    expect solve("--speeds 1 --angles 0") == CommandResult {
-      exit_code: 1,
-      stderr: "neighbor: \"wing/lift.csv\" is in the way of a first sweep, so move it or use a new folder\n",
-    }
-  })
-}
+// More than one sweep in a folder.
 
-test "a sweep is refused if its journal has been put back to before some runs" {
-  with_licenses(1, () => {
-    _ = solve("--speeds 1 --angles 0")
-    earlier = saved("journal.jsonl")
-    _ = solve("--speeds 1 --angles 0,2")
-    write_file("wing/journal.jsonl", earlier)
-    result = solve("--speeds 1 --angles 0,4")
-    expect result.exit_code == 1 and result.stderr.ends_with("isn't in the journal\n")
-    expect saved("journal.jsonl") == earlier
-  })
-}
+test "an interrupted sweep carries on, and a finished one runs nothing" {
+  with_licenses(2, () => {
+    options = "--speeds 1 --angles -2:2:2 --licenses 2 --check off"
+    process = start_command("run wing --solver cfd {options}")
+    wait(15s)
+    process.signal(:int)
+    expect process.wait_for_exit(1m) == 130
 
-test "an old run's folder and log aren't used again even if those before them are gone" {
-  with_licenses(1, () => {
-    _ = solve("--speeds 1 --angles 0")
-    write_file("wing/runs/2/solution", "from another sweep")
-    write_file("wing/logs/2.out", "from another sweep")
-    result = solve("--speeds 1 --angles 0,2")
-    expect saved("runs/2/solution") == "from another sweep"
-    expect saved("logs/2.out") == "from another sweep"
-    expect result.exit_code == 1 and result.stderr.ends_with("isn't in the journal\n")
+    expect solve(options).stdout.contains("Solved 3 of 3 cases in 5 runs")
+    expect solve(options).stderr == "" and LicenseServer.checkouts() == 5
+    expect_exact_chains()
   })
 }
 
@@ -292,6 +217,48 @@ test "no recorded result is lost to a kill, a power cut or a failing disk" {
     }
   })
 }
+
+test "a case that failed is tried again with more halvings, or when asked" {
+  with_licenses(1, () => {
+    options = "--speeds 2,3 --angles 0"
+    expect solve("{options} --time-limit 1s").exit_code == 3
+    expect solve(options).exit_code == 3 and LicenseServer.checkouts() == 2
+    expect solve("{options} --retry --halvings 0").stdout.contains("Solved 1 of 2")
+    expect solve(options).exit_code == 0
+  })
+}
+
+test "a wrapper that printed no residual is run again once it's mended, with no --retry" {
+  with_machine(() => {
+    first = solve_printing("Residual: 1e-7\n{answer_lines}")
+    expect solve_printing(output_of("1e-7")) == CommandResult {
+      stdout: settled_in("2 runs"),
+      stderr: "run 1 at 0.4,0 from a cold start settled\n",
+    }
+
+    expect first == failed_with("printed no residual")
+  })
+}
+
+test "results aren't mixed with those of another solver or another target" {
+  with_licenses(1, () => {
+    _ = solve("--speeds 1 --angles 0")
+    result = solve("--speeds 1,2 --angles 0 {each("--solver other", "--residual 1e-9")}")
+    expect result.exit_code == 1 and result.stderr.contains("--solver cfd --residual 0.000001")
+  })
+}
+
+test "two sweeps can't share a folder" {
+  with_licenses(1, () => {
+    codes = simulate(
+      only: [],
+      () => tasks.map_index(2, _ => solve("--speeds 1 --angles 0:8:1").exit_code),
+    )
+    expect codes.sorted() == [0, 1]
+  })
+}
+
+// Reading the results.
 
 test "the results can be read during a sweep, and after it" {
   with_licenses(1, () => {
@@ -333,60 +300,5 @@ test "report and ancestry name a journal that's missing, and refuse one that has
     write_file("wing/journal.jsonl", "")
     expect run_command(arguments)
       == CommandResult { exit_code: 1, stderr: "neighbor: no sweep has begun in this folder\n" }
-  })
-}
-
-test "a range whose step is too long is its first case alone, which a crash leaves unsolved" {
-  with_machine(() => {
-    Exec.register("cfd", exec.Script { steps: [:stdout(output_of("1e-7"))], code: 4 })
-    expect solve("--speeds 0.4 --angles 0:2:10") == failed_with("exited with code 4")
-  })
-}
-
-test "a wrapper that printed no residual is run again once it's mended, with no --retry" {
-  with_machine(() => {
-    first = solve_printing("Residual: 1e-7\n{answer_lines}")
-    expect solve_printing(output_of("1e-7")) == CommandResult {
-      stdout: settled_in("2 runs"),
-      stderr: "run 1 at 0.4,0 from a cold start settled\n",
-    }
-
-    expect first == failed_with("printed no residual")
-  })
-}
-
-test "an older journal keeps its outcomes, even for a run that printed no residual" {
-  with_machine(() => {
-    write_file("wing/logs/0.out", "Residual: 1e-7\n{answer_lines}")
-    write_file(
-      "wing/journal.jsonl",
-      [
-        `{"event":"started","run":0,"attempt":{"point":"0.4,0"}}`,
-        `{"event":"ended","run":0,"outcome":{"failed":"not_converged"}}`,
-        "",
-      ].join("\n"),
-    )
-    expect solve("--speeds 0.4 --angles 0").exit_code == 3
-    expect run_command("ancestry wing 0.4,0").stdout
-      == "Run 0, from a cold start, ended without converging.\n"
-  })
-}
-
-test "a first sweep refuses a folder where it would replace a table or a log" {
-  (name, text) = each(("lift.csv", "angle,tunnel\n0,0.21\n"), ("logs/0.out", "tunnel log\n"))
-  with_machine(() => {
-    write_file("wing/{name}", text)
-    result = solve_printing(output_of("1e-7"))
-    expect saved(name) == text
-    expect result.exit_code == 1 and result.stdout == "" and result.stderr.contains(name)
-  })
-}
-
-test "other files are no obstacle to a first sweep" {
-  with_machine(() => {
-    write_file("wing/tunnel.csv", "angle,tunnel\n0,0.21\n")
-    write_file("wing/mesh/lift.csv", "mine\n")
-    result = solve_printing(output_of("1e-7"))
-    expect result.exit_code == 0 and result.stdout == settled_in("1 run")
   })
 }

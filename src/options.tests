@@ -4,7 +4,7 @@ import io
 import system
 import server/scenarios { run_command }
 import ./helpers { output_of }
-import ./machine { saved_column, with_machine }
+import ./machine { saved_column, solve, with_machine }
 
 with scenarios
 
@@ -149,4 +149,27 @@ test "--grace is how long a stopped run has to exit" {
   script = Script { steps: [:stdout("residual -1\n"), :sleep(1h)], ignores_signals: true }
   (options, seconds) = each(("", 30), ("--grace 4s", 4))
   expect_outcome(options, script, "printed a negative or unreadable residual", seconds)
+}
+
+test "a wrong option is refused before anything runs" {
+  with_machine(() => {
+    for option in [
+      "--licenses 0",
+      "--licenses 1001",
+      "--from 1,5",
+      "--from 1",
+      "--lift-tolerance -1",
+      "--residual 0",
+      "--residual inf",
+      "--blow-up 1",
+      "--patience 0",
+      "--branches 0",
+      "--halvings -1",
+      "--time-limit 0s",
+      "--grace -1s",
+      "--speeds 2:1:1",
+    ] {
+      expect solve("--speeds 1 --angles 0 {option}").exit_code == 2
+    }
+  })
 }

@@ -3,11 +3,36 @@ import exec { Script }
 import sockets
 import tasks
 import server/scenarios {
-  HostProcess, main_host, read_file, remove_file, run_command, start_command, wait, write_file,
+  CommandResult, HostProcess, main_host, read_file, remove_file, run_command, start_command, wait,
+  write_file,
 }
-import ./machine { saved, saved_column, with_machine }
+import ./fake_solver { LicenseServer, Seats, with_licenses }
+import ./helpers { answer_lines, output_of }
+import ./machine { saved, saved_column, solve, with_machine }
+import ./single_case { settled_in, solve_printing }
 
-with scenarios
+with scenarios, LicenseServer = Seats {}
+
+// A first sweep, and the files that it finds.
+
+test "a first sweep refuses a folder where it would replace a table or a log" {
+  (name, text) = each(("lift.csv", "angle,tunnel\n0,0.21\n"), ("logs/0.out", "tunnel log\n"))
+  with_machine(() => {
+    write_file("wing/{name}", text)
+    result = solve_printing(output_of("1e-7"))
+    expect saved(name) == text
+    expect result.exit_code == 1 and result.stdout == "" and result.stderr.contains(name)
+  })
+}
+
+test "other files are no obstacle to a first sweep" {
+  with_machine(() => {
+    write_file("wing/tunnel.csv", "angle,tunnel\n0,0.21\n")
+    write_file("wing/mesh/lift.csv", "mine\n")
+    result = solve_printing(output_of("1e-7"))
+    expect result.exit_code == 0 and result.stdout == settled_in("1 run")
+  })
+}
 
 table Belonging | path: Str           | is_obstacle: Bool {
   lift          | "lift.csv"          | true
@@ -66,6 +91,45 @@ test "a first sweep harms nothing that it finds, and is only refused for what's 
     }
   })
 }
+
+// A journal that has lost some runs.
+
+test "an old run's folder isn't used again after the journal is lost" {
+  with_licenses(1, () => {
+    _ = solve("--speeds 1 --angles 0")
+    remove_file("wing/journal.jsonl")
+    expect solve("--speeds 1 --angles 0") == CommandResult {
+      exit_code: 1,
+      stderr: "neighbor: \"wing/lift.csv\" is in the way of a first sweep, so move it or use a new folder\n",
+    }
+  })
+}
+
+test "a sweep is refused if its journal has been put back to before some runs" {
+  with_licenses(1, () => {
+    _ = solve("--speeds 1 --angles 0")
+    earlier = saved("journal.jsonl")
+    _ = solve("--speeds 1 --angles 0,2")
+    write_file("wing/journal.jsonl", earlier)
+    result = solve("--speeds 1 --angles 0,4")
+    expect result.exit_code == 1 and result.stderr.ends_with("isn't in the journal\n")
+    expect saved("journal.jsonl") == earlier
+  })
+}
+
+test "an old run's folder and log aren't used again even if those before them are gone" {
+  with_licenses(1, () => {
+    _ = solve("--speeds 1 --angles 0")
+    write_file("wing/runs/2/solution", "from another sweep")
+    write_file("wing/logs/2.out", "from another sweep")
+    result = solve("--speeds 1 --angles 0,2")
+    expect saved("runs/2/solution") == "from another sweep"
+    expect saved("logs/2.out") == "from another sweep"
+    expect result.exit_code == 1 and result.stderr.ends_with("isn't in the journal\n")
+  })
+}
+
+// A folder that's replaced while its solvers are still at work.
 
 // Its lift and its solution are the time when it started, and its drag is its seed's solution.
 fn stamping_solver(makes_folder: Bool = false) -> u8 {
@@ -157,6 +221,25 @@ test "a folder's solutions and tables are safe from the sweeps that had its name
 
     expect run_command(sweep_of("wing", 3)).exit_code == 0
     expect_true_seeds("wing")
+  })
+}
+
+// Folders from older versions.
+
+test "an older journal keeps its outcomes, even for a run that printed no residual" {
+  with_machine(() => {
+    write_file("wing/logs/0.out", "Residual: 1e-7\n{answer_lines}")
+    write_file(
+      "wing/journal.jsonl",
+      [
+        `{"event":"started","run":0,"attempt":{"point":"0.4,0"}}`,
+        `{"event":"ended","run":0,"outcome":{"failed":"not_converged"}}`,
+        "",
+      ].join("\n"),
+    )
+    expect solve("--speeds 0.4 --angles 0").exit_code == 3
+    expect run_command("ancestry wing 0.4,0").stdout
+      == "Run 0, from a cold start, ended without converging.\n"
   })
 }
 
