@@ -1,5 +1,6 @@
 // These tests run the real main, in folders that it doesn't have to itself.
 import exec { Script }
+import json
 import sockets
 import tasks
 import server/scenarios {
@@ -94,7 +95,7 @@ test "a first sweep harms nothing that it finds, and is only refused for what's 
 
 // A journal that has lost some runs.
 
-test "an old run's folder isn't used again after the journal is lost" {
+test "a sweep whose journal has been lost is refused as a first one" {
   with_licenses(1, () => {
     _ = solve("--speeds 1 --angles 0")
     remove_file("wing/journal.jsonl")
@@ -117,15 +118,27 @@ test "a sweep is refused if its journal has been put back to before some runs" {
   })
 }
 
-test "an old run's folder and log aren't used again even if those before them are gone" {
+// The folder that the latest sweep keeps its solutions in, from wing/ on.
+fn latest_sweep_folder() -> Text {
+  journal = saved("journal.jsonl")
+  line = journal.lines().last_where(each => each.contains("batch")) else panic("a sweep has begun")
+  "runs/{json.parse(line).at("batch").text()}"
+}
+
+test "a run isn't started if its log or its folder is already there" {
+  is_log = each(true, false)
   with_licenses(1, () => {
     _ = solve("--speeds 1 --angles 0")
-    write_file("wing/runs/2/solution", "from another sweep")
-    write_file("wing/logs/2.out", "from another sweep")
-    result = solve("--speeds 1 --angles 0,2")
-    expect saved("runs/2/solution") == "from another sweep"
-    expect saved("logs/2.out") == "from another sweep"
-    expect result.exit_code == 1 and result.stderr.ends_with("isn't in the journal\n")
+
+    // A sweep's folder has no name until it begins, so the file is planted during run 1.
+    process = start_command("run wing --solver cfd --speeds 1 --angles 0,2")
+    wait(5s)
+    planted = if is_log { "logs/2.out" } else { "{latest_sweep_folder()}/2/solution" }
+    write_file("wing/{planted}", "from another sweep")
+
+    expect process.wait_for_exit(1m) == 1 and LicenseServer.checkouts() == 2
+    expect process.stderr().ends_with("{planted.trim_suffix("/solution")}\" isn't in the journal\n")
+    expect saved(planted) == "from another sweep"
   })
 }
 
