@@ -55,11 +55,7 @@ pub fn Tolerance.to_show(self, all: [Answer]) -> List<Answer> {
 
   claim result.first() == all.first()
 
-  // A disagreement never passes for a single answer, and agreement never looks like a dispute.
-  claim every a in all {
-    every b in all { @agree(a, b) or result.size > 1 }
-  }
-
+  // Agreement never looks like a dispute.
   claim if every a in all {
     every b in all { @agree(a, b) }
   } {

@@ -137,7 +137,6 @@ pub fn Journal.open(path: Path) -> Journal {
 
 fn Journal.record(edit self, event: Event) {
   // The caller only goes on once the event is on the disk.
-  claim if succeeds { io.Appender.sync returned _ }
   claim if succeeds {
     any io.Appender.add(_, line) returned _ { line == "{json.encode(event)}\n" }
       and after io.Appender.add returned _ { io.Appender.sync returned _ }

@@ -127,7 +127,6 @@ pub spec fn Ledger.running_count(self) -> Int { @runs.count(run => run.outcome i
 
 pub fn Ledger.end(edit self, id: RunId, outcome: Outcome) {
   proved require @is_running(id)
-  claim @runs[id].outcome == outcome
   claim @runs == (old @runs).with_item_at(id, Run { ..old @runs[id], outcome })
 
   @runs[id].outcome = outcome

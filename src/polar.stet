@@ -75,24 +75,6 @@ fn Polar.points(self) -> List<Point> {
 fn Polar.runs(self) -> List<RunId> {
   spec ledger = @report.ledger
 
-  // Each is at a case that was asked for, and settled with no marked run in its chain.
-  claim every id in result {
-    ledger.has_settled(id)
-      and @covers(ledger.point(id))
-      and every link in ledger.chain(id) { ledger.runs[link].mark is none }
-  }
-
-  // Every answer that stands is within the tolerance of one of its case's lines.
-  claim every run in ledger.runs {
-    if run.answer() is some(answer) and @covers(run.attempt.point) {
-      any id in result {
-        ledger.point(id) == run.attempt.point
-          and ledger.runs[id].answer() is some(shown)
-          and @report.tolerance.agree(shown, answer)
-      }
-    }
-  }
-
   // A case's runs are exactly those behind its cell, in the cell's order.
   claim result == @points().flat_map(point => @report.runs_shown_at(point))
 

@@ -53,12 +53,7 @@ pub fn Report.unsolved(self) -> List<Point> {
 }
 
 fn Report.shown_at(self, point: Point) -> List<Answer> {
-  // Each is the answer of a run of this very case, which stands.
-  claim every shown in result {
-    any run in @ledger.runs { run.attempt.point == point and run.answer() == shown }
-  }
-
-  // None comes only from runs that have a marked run in their chains.
+  // Each is the answer of a run of this very case, which has no marked run in its chain.
   claim every shown in result {
     any id, run in @ledger.runs {
       run.attempt.point == point
