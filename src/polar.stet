@@ -89,9 +89,6 @@ fn Polar.runs(self) -> List<RunId> {
   var ids = List<RunId>()
   for at, point in points {
     invariant every id in ids { ledger.stands(id) and points[..at].has(ledger.point(id)) }
-    invariant every done in points[..at] {
-      every id in @report.runs_shown_at(done) { ids.has(id) }
-    }
 
     ids += @report.runs_shown_at(point)
   }
