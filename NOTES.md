@@ -26,7 +26,6 @@
 - `polar --speed` never rounds. A number that no grid could have, such as 0.4000000001 or 1e10, is a speed that isn't on the grid, and is named as it was typed. `nan` and `inf` aren't numbers.
 
 ### What runs next
-- An approach is the solved neighbor that a run started from, as when a wing is pitched up to an angle or brought down to it.
 - A step changes the speed or the angle, and never both. Empty cells get licenses before checks do.
 - A halfway case seeds only the steps across its own gap. No other solved case that's off the grid is a seed, so a sweep of angles 13 and 14 starts cold even if 12 was solved in that folder. List 12 too to start from it.
 - Once the table stops growing, each case that's still unsolved gets one cold start, and the table grows on from any that settles.
